@@ -1,0 +1,13 @@
+# Notes
+
+## Open questions about the spec
+- **How little coverage is too little?** The spec leaves it to the builder. We refuse when a measuring error could pass for a shift of the center more than 5 times as large, which rules out a single arc of under about 106°. Does that suit the parts that are inspected?
+- **May a point that touches both circles help to certify?** We say yes, as either kind of contact but only once. Otherwise a perfect part could never be certified. So a tolerance as wide as the gap makes certifying easy.
+
+## Rules that must always hold
+1. Every point that I measured lies in the zone as it's printed, by its true distance from the printed center.
+2. No other center gives a thinner zone, apart from rounding in the last printed digit.
+3. The contacts are exactly the points that are within my tolerance of a printed circle.
+4. A result is called certified only if four contacts, in four different directions, alternate between the outer and inner circles going around the part.
+5. If my points cover too little of the circle to fix its center, I get a refusal that says why, and no zone.
+6. No line of my file is silently dropped or misread.
