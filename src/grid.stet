@@ -1,0 +1,83 @@
+// Points on a fine grid of whole numbers, on which distances and directions compare exactly.
+//
+// The grid's unit is the tick, which is the 15th significant digit of the largest radius. Results
+// are printed in steps of 1,000 ticks, so that rounding to the grid stays far below the last digit.
+
+pub const ticks_per_step = 1000
+pub const max_radius = 1_000_000_000_000_000
+
+// There's room for a center that's a hundred times as far out as any measured point.
+pub const max_coordinate = 100 * max_radius
+
+pub type Coordinate = Int where -max_coordinate <= it <= max_coordinate
+pub type Length = Int where 0 <= it <= 4 * max_coordinate
+pub data Point { x: Coordinate, y: Coordinate }
+
+// The square of the true distance, for claims.
+pub spec fn exact_square(a: Point, b: Point) -> Int {
+  (a.x - b.x) * (a.x - b.x) + (a.y - b.y) * (a.y - b.y)
+}
+
+pub fn Point.squared_distance(self, other: Point) -> i128 {
+  claim result == exact_square(self, other)
+
+  dx = i128(@x - other.x)
+  dy = i128(@y - other.y)
+  dx * dx + dy * dy
+}
+
+// Returns the distance, rounded down to a tick.
+pub fn Point.distance(self, other: Point) -> Length {
+  claim result * result <= exact_square(self, other) < (result + 1) * (result + 1)
+  claim result < 3 * max_coordinate
+
+  square = @squared_distance(other)
+  var low = 0, high = 3 * max_coordinate
+  while high - low > 1 {
+    invariant 0 <= low < high <= 3 * max_coordinate and low * low <= square < high * high
+
+    middle = (low + high) / 2
+    if i128(middle) * middle <= square { low = middle } else { high = middle }
+  }
+
+  low
+}
+
+// Converts between ticks and the file's own unit. A tick is 10^exponent of those.
+pub type Scale { exponent: Int }
+
+pub fn Scale.fitting(largest_radius: F64) -> Scale {
+  (digits, exponent) = largest_radius.decimal_digits() else panic("a radius is finite")
+  Scale { exponent: "{digits}".size + exponent - 15 }
+}
+
+// This moves the decimal point, since a power of ten to multiply by might not fit in a float.
+pub fn Scale.ticks(self, length: F64) -> F64 {
+  (digits, exponent) = length.decimal_digits() else panic("a length is finite")
+  F64.from_decimal(digits, exponent - @exponent)
+}
+
+pub fn Scale.point(self, degrees: F64, radius: F64) -> Point {
+  angle = degrees.floor_mod(360.0).to_radians()
+  ticks = @ticks(radius)
+  Point { x: nearest_tick(ticks * angle.cos()), y: nearest_tick(ticks * angle.sin()) }
+}
+
+fn nearest_tick(ticks: F64) -> Coordinate {
+  ticks.round().to_int(-max_radius, max_radius) else panic("the scale fits every radius")
+}
+
+// Writes a whole number of steps in the file's unit, exactly.
+pub fn Scale.format(self, ticks: Int) -> Text {
+  require ticks % ticks_per_step == 0
+
+  sign = if ticks < 0 { "-" } else { "" }
+  steps = (ticks / ticks_per_step).abs()
+  places = -(@exponent + 3)
+  if places <= 0 {
+    return if steps == 0 { "0" } else { "{sign}{steps}{"0".repeat(-places)}" }
+  }
+
+  digits = "{steps}".pad_start(places + 1, '0')
+  "{sign}{digits[..digits.size - places]}.{digits[digits.size - places..]}"
+}
