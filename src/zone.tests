@@ -1,0 +1,20 @@
+const center = Point { x: 1000, y: -2000 }
+
+test "the radii are measured from the center, and rounded away from the points" {
+  points = [Point { x: 4000, y: 2000 }, Point { x: 1000, y: 4500 }, Point { x: -5000, y: -2000 }]
+  zone = Zone.around(center, points)
+  expect zone == Zone { center, inner: 4000, outer: 7000 }
+  expect zone.gap() == 3000
+}
+
+test "a point at the center leaves no hole" {
+  expect Zone.around(center, [center]) == Zone { center, inner: 0, outer: 1000 }
+}
+
+test "a point that's exactly the tolerance away touches" {
+  zone = Zone { center, inner: 4000, outer: 7000 }
+  point = Point { x: 4000, y: 2000 }  // This is 5,000 from the center.
+  expect zone.touches_inner(point, 1000) and not zone.touches_inner(point, 999)
+  expect zone.touches_outer(point, 2000) and not zone.touches_outer(point, 1999)
+  expect zone.touches_outer(point, 1_000_000)
+}
