@@ -1,0 +1,117 @@
+// Finds the center of the thinnest ring, anywhere in the plane.
+//
+// A few of the points, the working set, are solved completely, by trying every place where their
+// best center could be. No ring around all the points can be thinner than that one. So if it holds
+// them all it's the answer, and otherwise the points that stick out most join the working set.
+import ./grid { Coordinate, Point, max_coordinate, ticks_per_step }
+
+// Gaps that differ by no more than this many ticks are equal, as far as floats can tell.
+const slack = 10.0
+
+// The center (x / w, y / w), where w >= 0. When w is 0 it's infinitely far away, and its ring is a
+// straight band. A working set's best ring can be such a band even if the part is round.
+data Center { x: F64, y: F64, w: F64 }
+
+// The centers for which a * x + b * y + c * w == 0.
+data Line { a: F64, b: F64, c: F64 }
+
+// The centers that are infinitely far away.
+const horizon = Line { a: 0.0, b: 0.0, c: 1.0 }
+
+// The centers that are equally far from two different points.
+fn bisector(p: Point, q: Point) -> Line {
+  a = F64(p.x - q.x)
+  b = F64(p.y - q.y)
+  Line { a, b, c: -(a * F64(p.x + q.x) + b * F64(p.y + q.y)) / 2.0 }
+}
+
+// Returns none if the lines are the same.
+fn Line.crossing(self, other: Line) -> Center? {
+  x = @b * other.c - @c * other.b
+  y = @c * other.a - @a * other.c
+  w = @a * other.b - @b * other.a
+  if x == 0.0 and y == 0.0 and w == 0.0 { return none }
+  if w < 0.0 { Center { x: -x, y: -y, w: -w } } else { Center { x, y, w } }
+}
+
+// Returns how much farther the point is from this center than the origin is. Subtracting the two
+// distances would lose every digit for a distant center, so this divides their squares' difference
+// by their sum.
+fn Center.height(self, point: Point) -> F64 {
+  (x, y) = (F64(point.x), F64(point.y))
+  (dx, dy) = (x * @w - @x, y * @w - @y)
+  sum = (dx * dx + dy * dy).sqrt() + (@x * @x + @y * @y).sqrt()
+  if sum == 0.0 { return 0.0 }  // The point and the center are both at the origin.
+  (@w * (x * x + y * y) - 2.0 * (x * @x + y * @y)) / sum
+}
+
+// Returns the gap of the ring that holds the points, or none as soon as it reaches the limit.
+fn Center.gap_below(self, points: [Point], limit: F64) -> F64? {
+  var low = F64.infinity(), high = -F64.infinity()
+  for point in points {
+    height = @height(point)
+    low = min(low, height)
+    high = max(high, height)
+    if high - low >= limit { return none }
+  }
+
+  high - low
+}
+
+fn Center.nearest_step(self) -> Point? {
+  if @w == 0.0 { return none }
+  Point { x: try round_to_step(@x / @w), y: try round_to_step(@y / @w) }
+}
+
+fn round_to_step(ticks: F64) -> Coordinate? {
+  max_steps = max_coordinate / ticks_per_step
+  steps = try (ticks / F64(ticks_per_step)).round().to_int(-max_steps, max_steps)
+  steps * ticks_per_step
+}
+
+data Fit { center: Center, gap: F64 }
+
+// Returns the best ring for two or more different points. It has two of them on each circle, so its
+// center is where two bisectors cross. If it's a band, it has two on one edge, so its center is
+// where a bisector meets the horizon.
+fn fit_exhaustively(points: [Point]) -> Fit {
+  var lines: List<Line> = [horizon]
+  for i, point in points {
+    for earlier in points[..i] { lines.push(bisector(earlier, point)) }
+  }
+
+  var best: Center? = none, best_gap = F64.infinity()
+  for i, line in lines {
+    for earlier in lines[..i] {
+      center = line.crossing(earlier) else continue
+      best_gap = center.gap_below(points, best_gap) else continue
+      best = center
+    }
+  }
+
+  Fit { center: best else panic("a bisector meets the horizon"), gap: best_gap }
+}
+
+// Returns the center of the minimum zone, to the nearest step. Returns none if it's off the grid,
+// which means that the points are nearly in a straight line.
+pub fn best_center(points: [Point]) -> Point? {
+  require points.size > 0
+
+  claim if result is some(center) {
+    center.x % ticks_per_step == 0 and center.y % ticks_per_step == 0
+  }
+
+  var working = List<Point>()
+  var fit = Fit { center: Center { x: 0.0, y: 0.0, w: 1.0 }, gap: 0.0 }
+  loop {
+    nearest = points.min_by(point => fit.center.height(point)) else never
+    farthest = points.max_by(point => fit.center.height(point)) else never
+    gap = fit.center.height(farthest) - fit.center.height(nearest)
+    if gap <= fit.gap + slack { return fit.center.nearest_step() }
+
+    // At least one of these is new, or the gap would be the working set's own. So the loop ends.
+    working.push_unique(nearest)
+    working.push_unique(farthest)
+    fit = fit_exhaustively(working)
+  }
+}
