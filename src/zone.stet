@@ -7,6 +7,7 @@ const clearance = 100
 
 // The radii are whole steps, so they're printed without further rounding.
 pub data Zone { center: Point, inner: Length, outer: Length }
+pub type Circle = outer | inner
 
 // Whether the point is in the zone, at least a tenth of a step from each circle.
 pub spec fn holds(zone: Zone, point: Point) -> Bool {
@@ -16,14 +17,14 @@ pub spec fn holds(zone: Zone, point: Point) -> Bool {
     and square <= (zone.outer - 100) * (zone.outer - 100)
 }
 
-// Whether a point in the zone is no more than `tolerance` from the outer circle.
-pub spec fn is_near_outer(zone: Zone, point: Point, tolerance: Int) -> Bool {
-  reach = zone.outer - tolerance
-  reach <= 0 or reach * reach <= exact_square(point, zone.center)
-}
-
-pub spec fn is_near_inner(zone: Zone, point: Point, tolerance: Int) -> Bool {
-  exact_square(point, zone.center) <= (zone.inner + tolerance) * (zone.inner + tolerance)
+// Whether a point in the zone is no more than `tolerance` from the circle.
+pub spec fn is_near(zone: Zone, circle: Circle, point: Point, tolerance: Int) -> Bool {
+  square = exact_square(point, zone.center)
+  (low, high) = (zone.outer - tolerance, zone.inner + tolerance)
+  match circle {
+    :outer => low <= 0 or low * low <= square
+    :inner => square <= high * high
+  }
 }
 
 // Returns the thinnest zone around this center, with each radius rounded away from the points.
@@ -34,8 +35,8 @@ pub fn Zone.around(center: Point, points: [Point]) -> Zone {
   claim every point in points { holds(result, point) }
 
   // Neither circle is more than 1.1 steps from a point.
-  claim any point in points { is_near_outer(result, point, 1100) }
-  claim any point in points { is_near_inner(result, point, 1100) }
+  claim any point in points { is_near(result, :outer, point, 1100) }
+  claim any point in points { is_near(result, :inner, point, 1100) }
 
   nearest = points.min_by(point => point.squared_distance(center)) else never
   farthest = points.max_by(point => point.squared_distance(center)) else never
@@ -48,16 +49,41 @@ pub fn Zone.around(center: Point, points: [Point]) -> Zone {
 
 pub fn Zone.gap(self) -> Int { @outer - @inner }
 
-pub fn Zone.touches_outer(self, point: Point, tolerance: Length) -> Bool {
-  claim result == is_near_outer(self, point, tolerance)
+pub fn Zone.touches(self, circle: Circle, point: Point, tolerance: Length) -> Bool {
+  claim result == is_near(self, circle, point, tolerance)
 
-  reach = i128(max(@outer - tolerance, 0))
-  point.squared_distance(@center) >= reach * reach
+  square = point.squared_distance(@center)
+  match circle {
+    :outer => square >= squared(max(@outer - tolerance, 0))
+    :inner => square <= squared(@inner + tolerance)
+  }
 }
 
-pub fn Zone.touches_inner(self, point: Point, tolerance: Length) -> Bool {
-  claim result == is_near_inner(self, point, tolerance)
+fn squared(length: Int) -> i128 { i128(length) * length }
 
-  reach = i128(@inner + tolerance)
-  point.squared_distance(@center) <= reach * reach
+// Returns the positions of the points that touch the circle.
+pub fn Zone.contacts(self, circle: Circle, points: [Point], tolerance: Length) -> List<Int> {
+  claim lists_contacts(result, self, circle, points, tolerance)
+
+  var found = List<Int>()
+  for i, point in points {
+    invariant lists_contacts(found, self, circle, points[..i], tolerance)
+
+    if @touches(circle, point, tolerance) { found.push(i) }
+  }
+
+  found
+}
+
+// Whether `listed` has the position of every contact, once and in order, and nothing else.
+pub spec fn lists_contacts(
+  listed: [Int],
+  zone: Zone,
+  circle: Circle,
+  points: [Point],
+  tolerance: Int,
+) -> Bool {
+  every i in listed { 0 <= i < points.size }
+    and every k in 1..listed.size { listed[k - 1] < listed[k] }
+    and every i in 0..points.size { listed.has(i) == is_near(zone, circle, points[i], tolerance) }
 }

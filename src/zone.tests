@@ -14,7 +14,16 @@ test "a point at the center leaves no hole" {
 test "a point that's exactly the tolerance away touches" {
   zone = Zone { center, inner: 4000, outer: 7000 }
   point = Point { x: 4000, y: 2000 }  // This is 5,000 from the center.
-  expect zone.touches_inner(point, 1000) and not zone.touches_inner(point, 999)
-  expect zone.touches_outer(point, 2000) and not zone.touches_outer(point, 1999)
-  expect zone.touches_outer(point, 1_000_000)
+  expect zone.touches(:inner, point, 1000) and not zone.touches(:inner, point, 999)
+  expect zone.touches(:outer, point, 2000) and not zone.touches(:outer, point, 1999)
+  expect zone.touches(:outer, point, 1_000_000)
+}
+
+test "a point may be a contact of either circle, of both or of neither" {
+  zone = Zone { center, inner: 4000, outer: 7000 }
+  points = [4100, 5500, 6900, 4200].map(radius => Point { x: center.x + radius, y: center.y })
+  expect zone.contacts(:outer, points, 200) == [2]
+  expect zone.contacts(:inner, points, 200) == [0, 3]
+  expect zone.contacts(:outer, points, 1500) == [1, 2]
+  expect zone.contacts(:inner, points, 1500) == [0, 1, 3]
 }
