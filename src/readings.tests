@@ -1,0 +1,49 @@
+test "reads spaces, tabs, commas, comments and a spreadsheet's export" {
+  expect parse(
+    "\u{feff}Angle (deg),Radius (mm)\r\n0,25\r\n\n# shaft 7\n -90.5\t2.5e1 # again\n+400 , .5"
+  )
+    == [
+      Reading { line: 2, angle: 0.0, radius: 25.0 },
+      Reading { line: 5, angle: -90.5, radius: 25.0 },
+      Reading { line: 6, angle: 400.0, radius: 0.5 },
+    ]
+  expect parse("").is_empty()
+}
+
+test "a line needs exactly two fields" {
+  text = each("10", "10 25 3", "10,25,", "10,5 25,3", "10;25", "10 25\r20 25")
+  expect parse("0 25\n{text}") fails BadLine { line: 2, problem: :not_two_fields }
+}
+
+test "an angle is a finite number" {
+  text = each("1O 25", "nan 25", "inf 25", "1e999 25", ",25", "10 25,3", "radius angle")
+  expect parse(text) fails BadLine { line: 1, problem: :bad_angle }
+}
+
+test "a radius is a finite number above zero" {
+  text = each("0", "-25", "nan", "inf", "1e999", "25mm", "")
+  expect parse("10,{text}") fails BadLine { line: 1, problem: :bad_radius }
+}
+
+test "a heading among the readings is refused, since it may start another part" {
+  expect parse("0 25\nangle radius\n0 30") fails BadLine { line: 2, problem: :bad_angle }
+}
+
+type Separator = Int where 0 <= it < 4
+
+test "every reading that's written is read back" (rows: List<(i32, u32, Separator)>) {
+  separators = [" ", "\t", ",", " , "]
+  var text = "", expected = List<Reading>()
+  for i, (thousandths, count, separator) in rows {
+    reading = Reading {
+      line: i + 1,
+      angle: F64(thousandths) / 1000.0,
+      radius: (F64(count) + 1.0) / 7.0,
+    }
+
+    text.add("{reading.angle}{separators[separator]}{reading.radius}\n")
+    expected.push(reading)
+  }
+
+  expect parse(text) == expected
+}
