@@ -3,6 +3,7 @@
 // A few of the points, the working set, are solved completely, by trying every place where their
 // best center could be. No ring around all the points can be thinner than that one. So if it holds
 // them all it's the answer, and otherwise the points that stick out most join the working set.
+import arrays
 import ./grid { Coordinate, Point, max_coordinate, ticks_per_step }
 
 // Gaps that differ by no more than this many ticks are equal, as far as floats can tell.
@@ -45,6 +46,10 @@ fn Center.height(self, point: Point) -> F64 {
   (@w * (x * x + y * y) - 2.0 * (x * @x + y * @y)) / sum
 }
 
+fn Center.bearing(self, point: Point) -> F64 {
+  (F64(point.y) * @w - @y).atan2(F64(point.x) * @w - @x)
+}
+
 // Returns the gap of the ring that holds the points, or none as soon as it reaches the limit.
 fn Center.gap_below(self, points: [Point], limit: F64) -> F64? {
   var low = F64.infinity(), high = -F64.infinity()
@@ -70,26 +75,44 @@ fn round_to_step(ticks: F64) -> Coordinate? {
 }
 
 data Fit { center: Center, gap: F64 }
+data Pair { p: Point, q: Point, bisector: Line }
+
+// Whether one pair is on each circle of the ring, and they alternate around its center.
+fn Fit.is_pinned_by(self, first: Pair, second: Pair) -> Bool {
+  if (@center.height(first.p) - @center.height(second.p)).abs() < @gap - slack { return false }
+
+  [p, q, r, s] = arrays.map([first.p, first.q, second.p, second.q], point => @center.bearing(point))
+  (low, high) = (min(p, q), max(p, q))
+  low < min(r, s) < high < max(r, s) or min(r, s) < low < max(r, s) < high
+}
 
 // Returns the best ring for two or more different points. It has two of them on each circle, so its
 // center is where two bisectors cross. If it's a band, it has two on one edge, so its center is
 // where a bisector meets the horizon.
+//
+// Two radii at one angle can make the gap almost level over a whole region, where rounding would
+// pick the winner. So a ring that's pinned, and can therefore be certified, wins any tie.
 fn fit_exhaustively(points: [Point]) -> Fit {
-  var lines: List<Line> = [horizon]
-  for i, point in points {
-    for earlier in points[..i] { lines.push(bisector(earlier, point)) }
+  var pairs = List<Pair>()
+  for i, p in points {
+    for q in points[..i] { pairs.push(Pair { p, q, bisector: bisector(p, q) }) }
   }
 
-  var best: Center? = none, best_gap = F64.infinity()
-  for i, line in lines {
-    for earlier in lines[..i] {
-      center = line.crossing(earlier) else continue
-      best_gap = center.gap_below(points, best_gap) else continue
-      best = center
+  var best: Fit? = none, best_score = F64.infinity()
+  for i, first in pairs {
+    for j in 0..=i {
+      second = pairs[j]
+      center = first.bisector.crossing(if j == i { horizon } else { second.bisector }) else continue
+      fit = Fit { center, gap: center.gap_below(points, best_score) else continue }
+      score = if fit.is_pinned_by(first, second) { fit.gap } else { fit.gap + slack }
+      if score < best_score {
+        best = fit
+        best_score = score
+      }
     }
   }
 
-  Fit { center: best else panic("a bisector meets the horizon"), gap: best_gap }
+  best else panic("a bisector meets the horizon")
 }
 
 // Returns the center of the minimum zone, to the nearest step. Returns none if it's off the grid,

@@ -1,0 +1,117 @@
+import random
+
+fn polar(rows: [(F64, F64)]) -> List<Reading> {
+  List.filled_by(rows.size, i => Reading { line: i + 1, angle: rows[i].0, radius: rows[i].1 })
+}
+
+// Returns what a gauge reads of a circle whose center is `offset` along the x axis.
+fn circle(radius: F64, offset: F64, from: Int, to: Int) -> List<Reading> {
+  polar(List.filled_by(to - from + 1, i => {
+    angle = F64(from + i).to_radians()
+    (
+      F64(from + i),
+      offset * angle.cos() + (radius * radius - (offset * angle.sin()).powi(2)).sqrt(),
+    )
+  }))
+}
+
+test "a perfect circle is certified, however far off center it was measured" {
+  offset = each(0, 1, 20)
+  found = evaluate(circle(25.0, F64(offset), 0, 359), 1e-6)
+  expect found.scale.format(found.zone.center.x) == "{offset}.0000000000"
+  expect found.zone.center.y == 0
+  expect found.scale.format(found.zone.inner) == "24.9999999999"
+  expect found.scale.format(found.zone.outer) == "25.0000000001"
+  expect found.outer_contacts.size == 360 and found.inner_contacts.size == 360
+  expect found.certificate is not none
+}
+
+test "the unit doesn't matter" {
+  unit = each(1e-300, 1e-3, 1.0, 1e300)
+  rows = [(0.0, 2.2), (90.0, 2.0), (180.0, 2.2), (270.0, 2.0), (45.0, 2.1)]
+  found = evaluate(polar(rows.map(row => (row.0, row.1 * unit))), 0.001 * unit)
+  expect found.zone
+    == Zone { center: Point { x: 0, y: 0 }, inner: 199_999_999_999_000, outer: 220_000_000_001_000 }
+  expect found.certificate == Certificate { contacts: [0, 1, 2, 3] }
+}
+
+test "a tolerance may be larger than the part, or finer than the last digit" {
+  readings = circle(25.0, 1.0, 0, 359)
+  expect evaluate(readings, 1e308).outer_contacts.size == 360
+  expect evaluate(readings, 1e-300).certificate is none
+}
+
+test "poorly spread readings are refused" {
+  expect evaluate([], 0.1) fails :too_few_points(0)
+  expect evaluate(polar([(0.0, 1.0), (120.0, 1.0), (240.0, 1.0)]), 0.1) fails :too_few_points(3)
+  expect evaluate(circle(25.0, 0.0, -45, 45), 0.1) fails :narrow_angles(_)
+  expect evaluate(circle(25.0, 0.0, -60, 60), 0.1).certificate is not none
+}
+
+test "wide angles are refused if they reach only a short arc of the part" {
+  expect evaluate(circle(25.0, -24.0, -80, 80), 0.1) fails :narrow_arc(_)
+
+  wall = [-70.0, -30.0, 0.0, 30.0, 70.0].map(angle => (angle, 1.0 / angle.to_radians().cos()))
+  expect evaluate(polar(wall), 0.1) fails :nearly_straight
+}
+
+// A gauge rounds its readings, so many of them tie, and it may go around more than once.
+fn gauge_readings(seed: Int) -> List<Reading> {
+  var rng = random.new(seed)
+  per_turn = rng.choice([4, 5, 8, 12, 36, 90]) else never
+  count = per_turn * rng.between(1, 2) + rng.below(2)
+  (offset, lobes, noise) = (rng.below(3) * 200, rng.below(3) * 5, rng.below(4))
+  order = F64(rng.between(2, 7))
+  polar(List.filled_by(count, i => {
+    degrees = 360.0 * F64(i) / F64(per_turn)
+    angle = degrees.to_radians()
+    form = F64(offset) * (angle - 1.0).cos() + F64(lobes) * (order * angle).cos()
+    (degrees, (25_000.0 + form.round() + F64(rng.between(0, noise))) / 1000.0)
+  }))
+}
+
+fn printed(found: Evaluation, ticks: Int) -> F64 { found.scale.format(ticks).to_float() else never }
+
+// This checks the printed numbers against the readings themselves, without the grid.
+test "a gauge's readings are held, listed and certified" (seed: u32) {
+  tolerance = 1e-8
+  readings = gauge_readings(seed)
+  found = evaluate(readings, tolerance)
+  (inner, outer) = (printed(found, found.zone.inner), printed(found, found.zone.outer))
+  var bearings = List<F64>()
+  for i, reading in readings {
+    angle = reading.angle.to_radians()
+    x = reading.radius * angle.cos() - printed(found, found.zone.center.x)
+    y = reading.radius * angle.sin() - printed(found, found.zone.center.y)
+    distance = x.hypot(y)
+    bearings.push(y.atan2(x))
+    expect inner < distance < outer
+    expect is_judged_rightly(found.outer_contacts.has(i), outer - distance, tolerance)
+    expect is_judged_rightly(found.inner_contacts.has(i), distance - inner, tolerance)
+  }
+
+  // Only contacts that are straight behind one another can keep a minimum zone from alternating.
+  outer_only = found.outer_contacts.filter(i => not found.inner_contacts.has(i))
+  is_straddled =
+    outer_only.any(a => found.inner_contacts.any(b => is_same_direction(bearings[a], bearings[b])))
+  expect found.certificate is not none or is_straddled
+}
+
+fn is_same_direction(a: F64, b: F64) -> Bool { ((a - b) / 2.0).sin().abs() < 1e-14 }
+
+// The test's own floats can't judge a point that's right at the tolerance.
+fn is_judged_rightly(is_contact: Bool, clearance: F64, tolerance: F64) -> Bool {
+  is_contact == (clearance <= tolerance) or clearance.is_near(tolerance, 1e-12)
+}
+
+// Two readings at 216° make up nearly all of the gap, so centers far apart almost tie.
+test "of centers that tie, the search picks one that can be certified" {
+  expect evaluate(gauge_readings(882_211_489), 1e-8).certificate is not none
+}
+
+test "a minimum zone whose contacts lie in only three directions isn't certified" {
+  rows = [0.0, 180.0, 270.0].flat_map(angle => [(angle, 25.0), (angle, 25.002)])
+  found = evaluate(polar(rows + [(90.0, 25.001)]), 1e-8)
+  expect found.zone.center == Point { x: 0, y: 0 }
+  expect found.certificate is none
+}
