@@ -1,0 +1,80 @@
+// Puts a result or a refusal into words.
+import unicode
+import ./coverage { Coverage, max_swing }
+import ./evaluation { Evaluation, Refusal }
+import ./grid { ticks_per_step }
+import ./readings { Reading }
+
+// Rounding the center and then a radius can leave a true contact 2.6 steps from its circle.
+const finest_tolerance = 3 * ticks_per_step
+
+pub fn describe(found: Evaluation, readings: [Reading]) -> Text {
+  (scale, zone) = (found.scale, found.zone)
+  lengths = unicode.format_table(
+    [
+      ["center x", scale.format(zone.center.x)],
+      ["center y", scale.format(zone.center.y)],
+      ["outer radius", scale.format(zone.outer)],
+      ["inner radius", scale.format(zone.inner)],
+      ["gap", scale.format(zone.gap())],
+    ],
+    [:left, :right],
+  )
+  spread = "{readings.size} points, with a swing of {swing_text(found.coverage)} (at most {max_swing} is accepted)"
+  outer = contact_table("outer", found.outer_contacts, found, readings)
+  inner = contact_table("inner", found.inner_contacts, found, readings)
+  "{lengths}\n{spread}\n{verdict(found, readings)}\n\n{outer}\n{inner}"
+}
+
+fn verdict(found: Evaluation, readings: [Reading]) -> Text {
+  if found.certificate is some(certificate) {
+    lines = certificate.contacts.map(i => readings[i].line)
+    return "certified by lines {lines[0]} (outer), {lines[1]} (inner), {lines[2]} (outer) and {lines[3]} (inner)"
+  }
+
+  reason = "not certified: no four contacts in different directions alternate between the circles"
+  if found.tolerance >= finest_tolerance { return reason }
+  "{reason}\nA tolerance below {found.scale.format(finest_tolerance)} is too fine for the printed digits."
+}
+
+fn contact_table(circle: Str, contacts: [Int], found: Evaluation, readings: [Reading]) -> Text {
+  heading = "{contacts.size.with_noun("{circle} contact", "{circle} contacts")}\n"
+  if contacts.is_empty() { return heading }
+
+  var rows: List<List<Text>> = [["line", "angle", "radius", "distance"]]
+  for i in contacts {
+    reading = readings[i]
+    distance = found.points[i].distance(found.zone.center)
+    rounded = (distance + ticks_per_step / 2).round_down(ticks_per_step)
+    rows.push([
+      "{reading.line}",
+      "{reading.angle}",
+      "{reading.radius}",
+      found.scale.format(rounded),
+    ])
+  }
+
+  heading + unicode.format_table(rows, [:right, :right, :right, :right])
+}
+
+pub fn explain(refusal: Refusal) -> Text {
+  advice = "Measure at more angles, spread around the part."
+  match refusal {
+    :too_few_points(count) =>
+      "it takes at least 4 points to show any error of form, and the file has {count}.\n{advice}"
+    :narrow_angles(coverage) => "the angles cover too little of the circle.\n{shortfall(coverage)}\n{advice} Angles are read as degrees."
+    :narrow_arc(coverage) => "seen from the best center, the points cover too little of the circle.\n{shortfall(coverage)}\n{advice}"
+    :nearly_straight => "the points lie almost in a straight band, so a tiny error could move the center without limit.\n{advice}"
+  }
+}
+
+fn shortfall(coverage: Coverage) -> Text {
+  swing = if coverage.swing() > 1e6 { "over a million" } else { swing_text(coverage) }
+  "The widest unmeasured stretch is {coverage.widest_gap.to_fixed(1)} degrees.\n"
+    + "A measuring error could swing the center by {swing} times its own size, and at most {max_swing} is accepted."
+}
+
+// This rounds up, so that a refused swing never looks as if it met the limit.
+fn swing_text(coverage: Coverage) -> Text {
+  ((coverage.swing() * 100.0).ceil() / 100.0).to_fixed(2)
+}
