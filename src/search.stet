@@ -5,6 +5,7 @@
 // them all it's the answer, and otherwise the points that stick out most join the working set.
 import arrays
 import ./grid { Coordinate, Point, max_coordinate, ticks_per_step }
+import ./pairs { Pair, add_point }
 
 // Gaps that differ by no more than this many ticks are equal, as far as floats can tell.
 const slack = 10.0
@@ -20,7 +21,8 @@ data Line { a: F64, b: F64, c: F64 }
 const horizon = Line { a: 0.0, b: 0.0, c: 1.0 }
 
 // The centers that are equally far from two different points.
-fn bisector(p: Point, q: Point) -> Line {
+fn bisector(pair: Pair) -> Line {
+  (p, q) = (pair.p, pair.q)
   a = F64(p.x - q.x)
   b = F64(p.y - q.y)
   Line { a, b, c: -(a * F64(p.x + q.x) + b * F64(p.y + q.y)) / 2.0 }
@@ -75,44 +77,54 @@ fn round_to_step(ticks: F64) -> Coordinate? {
 }
 
 data Fit { center: Center, gap: F64 }
-data Pair { p: Point, q: Point, bisector: Line }
 
-// Whether one pair is on each circle of the ring, and they alternate around its center.
-fn Fit.is_pinned_by(self, first: Pair, second: Pair) -> Bool {
-  if (@center.height(first.p) - @center.height(second.p)).abs() < @gap - slack { return false }
-
-  [p, q, r, s] = arrays.map([first.p, first.q, second.p, second.q], point => @center.bearing(point))
+// Whether the two pairs alternate, going around this center.
+fn Center.sees_alternating(self, outer: Pair, inner: Pair) -> Bool {
+  [p, q, r, s] = arrays.map([outer.p, outer.q, inner.p, inner.q], point => @bearing(point))
   (low, high) = (min(p, q), max(p, q))
   low < min(r, s) < high < max(r, s) or min(r, s) < low < max(r, s) < high
 }
 
-// Returns the best ring for two or more different points. It has two of them on each circle, so its
-// center is where two bisectors cross. If it's a band, it has two on one edge, so its center is
-// where a bisector meets the horizon.
+type WorkingSet { points: List<Point> = [], outer: List<Pair> = [], inner: List<Pair> = [] }
+
+fn WorkingSet.add(edit self, point: Point) {
+  if @points.has(point) { return }
+  add_point(edit @outer, :outer, @points, point)
+  add_point(edit @inner, :inner, @points, point)
+  @points.push(point)
+}
+
+// Returns the best ring for two or more points. It has a pair of them on each circle, so its center
+// is where their bisectors cross. If it's a band, it has a pair on one edge, so its center is where
+// their bisector meets the horizon.
 //
 // Two radii at one angle can make the gap almost level over a whole region, where rounding would
-// pick the winner. So a ring that's pinned, and can therefore be certified, wins any tie.
-fn fit_exhaustively(points: [Point]) -> Fit {
-  var pairs = List<Pair>()
-  for i, p in points {
-    for q in points[..i] { pairs.push(Pair { p, q, bisector: bisector(p, q) }) }
-  }
-
+// pick the winner. So a ring that its pairs pin down, which can be certified, wins any tie.
+fn WorkingSet.best_fit(self) -> Fit {
   var best: Fit? = none, best_score = F64.infinity()
-  for i, first in pairs {
-    for j in 0..=i {
-      second = pairs[j]
-      center = first.bisector.crossing(if j == i { horizon } else { second.bisector }) else continue
-      fit = Fit { center, gap: center.gap_below(points, best_score) else continue }
-      score = if fit.is_pinned_by(first, second) { fit.gap } else { fit.gap + slack }
+  for inner in @inner {
+    for outer in @outer {
+      center = bisector(inner).crossing(bisector(outer)) else continue
+      between_pairs = center.height(outer.p) - center.height(inner.p)
+      if between_pairs >= best_score { continue }
+
+      gap = center.gap_below(@points, best_score) else continue
+      is_pinned = between_pairs >= gap - slack and center.sees_alternating(outer, inner)
+      score = if is_pinned { gap } else { gap + slack }
       if score < best_score {
-        best = fit
+        best = Fit { center, gap }
         best_score = score
       }
     }
   }
 
-  best else panic("a bisector meets the horizon")
+  for pair in @inner {
+    center = bisector(pair).crossing(horizon) else panic("a bisector isn't the horizon")
+    best_score = center.gap_below(@points, best_score) else continue
+    best = Fit { center, gap: best_score }
+  }
+
+  best else panic("any points fit in a band")
 }
 
 // Returns the center of the minimum zone, to the nearest step. Returns none if it's off the grid,
@@ -124,7 +136,7 @@ pub fn best_center(points: [Point]) -> Point? {
     center.x % ticks_per_step == 0 and center.y % ticks_per_step == 0
   }
 
-  var working = List<Point>()
+  var working = WorkingSet {}
   var fit = Fit { center: Center { x: 0.0, y: 0.0, w: 1.0 }, gap: 0.0 }
   loop {
     nearest = points.min_by(point => fit.center.height(point)) else never
@@ -133,8 +145,8 @@ pub fn best_center(points: [Point]) -> Point? {
     if gap <= fit.gap + slack { return fit.center.nearest_step() }
 
     // At least one of these is new, or the gap would be the working set's own. So the loop ends.
-    working.push_unique(nearest)
-    working.push_unique(farthest)
-    fit = fit_exhaustively(working)
+    working.add(nearest)
+    working.add(farthest)
+    fit = working.best_fit()
   }
 }
