@@ -1,0 +1,38 @@
+#!/bin/sh
+# Runs the built program, $PROGRAM, on a million points, and checks what it prints with awk.
+set -eu
+
+# Checks that the file's zone is certified and holds every point, and that its gap is at most $2.
+check() {
+  timeout 60 "$PROGRAM" "$1" --tolerance 1e-8 > report
+  awk -v limit="$2" '
+    BEGIN { degree = atan2(0, -1) / 180 }
+    FILENAME == "report" { if (FNR <= 5) printed[FNR] = $NF + 0; next }
+    {
+      x = $2 * cos($1 * degree) - printed[1]
+      y = $2 * sin($1 * degree) - printed[2]
+      distance = sqrt(x * x + y * y)
+      if (distance > printed[3] || distance < printed[4]) { print "outside the zone: " $0; exit 1 }
+    }
+    END { if (printed[5] > limit + 0) { print "the gap is too wide: " printed[5]; exit 1 } }
+  ' report "$1"
+}
+
+# A noisy part with seven lobes, 3 off center. Around its true center, the gap is under 0.021.
+awk 'BEGIN {
+  srand(1); pi = atan2(0, -1)
+  for (i = 0; i < 1000000; i++) {
+    angle = 2 * pi * i / 1000000
+    radius = 25 + 0.01 * cos(7 * angle) + 0.001 * rand()
+    x = 3 + radius * cos(angle); y = radius * sin(angle)
+    printf "%.9f %.9f\n", atan2(y, x) * 180 / pi, sqrt(x * x + y * y)
+  }
+}' > lobed
+check lobed 0.02100001
+
+# Radii scattered down to nothing, as from the wrong column, have a great many locally best centers.
+awk 'BEGIN {
+  srand(2)
+  for (i = 0; i < 1000000; i++) printf "%.9f %.9f\n", 360 * rand(), 0.000001 + 25 * rand()
+}' > scattered
+check scattered 25.000001
