@@ -12,3 +12,15 @@
 4. A result is called certified only if four contacts, in four different directions, alternate between the outer and inner circles going around the part.
 5. If my points cover too little of the circle to fix its center, I get a refusal that says why, and no zone.
 6. No line of my file is silently dropped or misread.
+
+## Other rules
+- The tolerance is required and must be above zero, since no default suits every unit. It never changes the zone.
+- A tolerance below 3 in the last printed digit may miss true contacts. If the result then isn't certified, the report says so.
+- A radius must be above zero. Angles may be negative, repeated, unsorted or beyond 360°.
+- Numbers are read to about 16 significant digits, so an angle of many thousands of turns loses some of its fraction.
+- One bad line stops the run, and the message gives its number.
+- A heading is two fields that begin with "angle" and "radius", in that order and in either case, before the first reading.
+- Contacts are listed in the file's order. One that touches both circles is in both lists.
+- The certificate names its four contacts counterclockwise, starting with an outer one.
+- If several centers tie for the thinnest zone, just one is reported.
+- If a straight band, or a ring with a very distant center, holds the points more tightly than any ring near them, they're refused.
