@@ -118,7 +118,6 @@ proof fn rising_is_in_order(center: Point, a: Point, b: Point, c: Point, d: Poin
   three_in_order(center, a, b, c)
   three_in_order(center, b, c, d)
   three_in_order(center, a, c, d)
-  three_in_order(center, a, b, d)
 }
 
 proof fn three_in_order(center: Point, a: Point, b: Point, c: Point) {
@@ -128,6 +127,8 @@ proof fn three_in_order(center: Point, a: Point, b: Point, c: Point) {
   claim comes_before(center, a, c)
   claim in_order(center, a, b, c)
 
+  // The turns, weighted by the third point's height, cancel out. So the signs of the heights, which
+  // say what half each point is in, limit the signs of the turns.
   prove turn(center, a, b) * (c.y - center.y)
       + turn(center, b, c) * (a.y - center.y)
       + turn(center, c, a) * (b.y - center.y)

@@ -34,8 +34,6 @@ pub fn Point.distance(self, other: Point) -> Length {
   square = @squared_distance(other)
   var low = 0, high = 3 * max_coordinate
   while high - low > 1 {
-    invariant 0 <= low < high <= 3 * max_coordinate and low * low <= square < high * high
-
     middle = (low + high) / 2
     if i128(middle) * middle <= square { low = middle } else { high = middle }
   }

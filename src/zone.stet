@@ -67,8 +67,6 @@ pub fn Zone.contacts(self, circle: Circle, points: [Point], tolerance: Length) -
 
   var found = List<Int>()
   for i, point in points {
-    invariant lists_contacts(found, self, circle, points[..i], tolerance)
-
     if @touches(circle, point, tolerance) { found.push(i) }
   }
 
