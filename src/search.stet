@@ -3,7 +3,6 @@
 // A few of the points, the working set, are solved completely, by trying every place where their
 // best center could be. No ring around all the points can be thinner than that one. So if it holds
 // them all it's the answer, and otherwise the points that stick out most join the working set.
-import arrays
 import ./grid { Coordinate, Point, max_coordinate, ticks_per_step }
 import ./pairs { Pair, add_point }
 
@@ -80,7 +79,8 @@ data Fit { center: Center, gap: F64 }
 
 // Whether the two pairs alternate, going around this center.
 fn Center.sees_alternating(self, outer: Pair, inner: Pair) -> Bool {
-  [p, q, r, s] = arrays.map([outer.p, outer.q, inner.p, inner.q], point => @bearing(point))
+  (p, q) = (@bearing(outer.p), @bearing(outer.q))
+  (r, s) = (@bearing(inner.p), @bearing(inner.q))
   (low, high) = (min(p, q), max(p, q))
   low < min(r, s) < high < max(r, s) or min(r, s) < low < max(r, s) < high
 }
