@@ -47,7 +47,7 @@ The center is given from the measuring origin, with x toward 0° and y toward 90
 
 ## What's proved and what's tested
 The points are first rounded to a grid that's 1,000 times finer than the last printed digit. For the points on that grid, it's proved that whenever there's a result:
-- Every point lies in the zone, by its true distance from the center, with a tenth of the last digit to spare.
+- Every point lies in the zone, by its true distance from the center.
 - Each circle's contacts are exactly the points that are within the tolerance of it.
 - A certificate's four contacts lie in four different directions, and alternate between the circles going around the center.
 
