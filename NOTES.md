@@ -19,6 +19,7 @@
 - A radius must be above zero. Angles may be negative, repeated, unsorted or beyond 360°.
 - Numbers are read to about 16 significant digits, so an angle of many thousands of turns loses some of its fraction.
 - One bad line stops the run, and the message gives its number.
+- Lines end with LF or CR LF. A line with any other break in the middle of its text, even in a comment, is a bad line: a lone carriage return, a form feed, a vertical tab, U+0085, U+2028 or U+2029.
 - A heading is two fields that begin with "angle" and "radius", in that order and in either case, before the first reading.
 - Contacts are listed in the file's order. One that touches both circles is in both lists.
 - The certificate names its four contacts counterclockwise, starting with an outer one.

@@ -103,6 +103,15 @@ test "bad input exits with 2" with scenarios {
   })
 }
 
+test "a reading after a comment's lone carriage return isn't lost without a word" with scenarios {
+  reason =
+    "there's a line break inside it, such as a lone carriage return. End lines with LF or CR LF"
+  with_tool(() => {
+    expect run_command("- -t 0.001", input: "0 1 # a\r45 2\n90 1\n180 1\n270 1\n")
+      == CommandResult { exit_code: 2, stderr: "roundness: line 1: {reason}\n" }
+  })
+}
+
 test "a report that's lost isn't passed off as certified" with scenarios {
   with_tool(() => {
     process = start_command("oval -t 1")

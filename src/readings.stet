@@ -5,6 +5,7 @@ pub type Radius = F64 where it.is_finite() and it > 0.0
 pub data Reading { line: Int, angle: Degrees, radius: Radius }
 
 pub table Problem | message: LogLine {
+  stray_break     | "there's a line break inside it, such as a lone carriage return. End lines with LF or CR LF"
   not_two_fields  | "expected an angle and a radius, separated by spaces or one comma"
   bad_angle       | "the angle isn't a finite number"
   bad_radius      | "the radius isn't a finite number above zero"
@@ -17,6 +18,8 @@ pub fn parse(input: [u8]) -> List<Reading> {
   var readings = List<Reading>(), line = 0
   for text in (input.strip_prefix("\u{feff}") else input).split('\n') {
     line += 1
+    if has_stray_break(text) { fail BadLine { line, problem: :stray_break } }
+
     content = text.cut('#').0.trim()
     if content.is_empty() { continue }
 
@@ -29,6 +32,18 @@ pub fn parse(input: [u8]) -> List<Reading> {
   }
 
   readings
+}
+
+const ascii_breaks = ascii_set("\r\u{b}\u{c}")
+
+// Whether an editor might show this as several lines. A comment or a heading on the first of them
+// would swallow the rest.
+fn has_stray_break(text: [u8]) -> Bool {
+  inside = text.trim()
+  if inside.find_in(ascii_breaks) is not none { return true }
+
+  not inside.is_ascii()
+    and (inside.contains("\u{85}") or inside.contains("\u{2028}") or inside.contains("\u{2029}"))
 }
 
 fn parse_angle(field: [u8]) -> Degrees? { Degrees.of(try field.to_float()) }

@@ -11,8 +11,29 @@ test "reads spaces, tabs, commas, comments and a spreadsheet's export" {
 }
 
 test "a line needs exactly two fields" {
-  text = each("10", "10 25 3", "10,25,", "10,5 25,3", "10;25", "10 25\r20 25")
+  text = each("10", "10 25 3", "10,25,", "10,5 25,3", "10;25")
   expect parse("0 25\n{text}") fails BadLine { line: 2, problem: :not_two_fields }
+}
+
+test "a stray line break can't hide a reading, or join two lines into one" {
+  line_break = each("\r", "\u{b}", "\u{c}", "\u{85}", "\u{2028}", "\u{2029}")
+  (before, after) = each(
+    ("0 1 # a", "45 2"),
+    ("# a", "45 2"),
+    ("angle,radius", "45 2"),
+    ("10 25", "20 25"),
+    ("10", "25"),
+  )
+  expect parse("\n{before}{line_break}{after}\n90 1\n") fails BadLine {
+    line: 2,
+    problem: :stray_break,
+  }
+}
+
+test "a carriage return at either end of a line is harmless, and so is a comment in any language" {
+  ending = each("\r\n", "\r\r\n", "\n\r", "\n\u{c}")
+  expect parse("0 1 # Å, 20 °C…{ending}45 2 # b\r")
+    == [Reading { line: 1, angle: 0.0, radius: 1.0 }, Reading { line: 2, angle: 45.0, radius: 2.0 }]
 }
 
 test "an angle is a finite number" {
