@@ -15,23 +15,42 @@ pub data BadLine { line: Int, problem: Problem }
 
 // Fails at the first line that isn't a reading, a comment, a blank or the heading.
 pub fn parse(input: [u8]) -> List<Reading> {
+  claim if succeeds { accounts_for(result, lines_of(input)) }
+
+  // A file is refused only for a line that's really bad.
+  claim if fails BadLine(bad) {
+    1 <= bad.line <= lines_of(input).size and not is_good(lines_of(input)[bad.line - 1])
+  }
+
   var readings = List<Reading>(), line = 0
   for text in (input.strip_prefix("\u{feff}") else input).split('\n') {
+    invariant 0 <= line <= lines_of(input).size and _rest.remaining() == lines_of(input)[line..]
+    invariant accounts_for(readings, lines_of(input)[..line])
+
     line += 1
-    if has_stray_break(text) { fail BadLine { line, problem: :stray_break } }
-
-    content = text.cut('#').0.trim()
-    if content.is_empty() { continue }
-
-    [first, second] = fields(content) else fail BadLine { line, problem: :not_two_fields }
-    if readings.is_empty() and is_heading(first, second) { continue }
-
-    angle = parse_angle(first) else fail BadLine { line, problem: :bad_angle }
-    radius = parse_radius(second) else fail BadLine { line, problem: :bad_radius }
-    readings.push(Reading { line, angle, radius })
+    if parse_line(text, line, readings.is_empty()) is some(reading) { readings.push(reading) }
   }
 
   readings
+}
+
+// Returns none for a line that's skipped.
+fn parse_line(text: [u8], line: Int, may_be_heading: Bool) -> Reading? {
+  claim if succeeds and result is some(reading) { reading.line == line and spells(text, reading) }
+  claim if succeeds and result is none { is_skippable(text) }
+  claim if fails BadLine(bad) { bad.line == line and not is_good(text) }
+
+  if has_stray_break(text) { fail BadLine { line, problem: :stray_break } }
+
+  content = text.cut('#').0.trim()
+  if content.is_empty() { return none }
+
+  [first, second] = fields(content) else fail BadLine { line, problem: :not_two_fields }
+  if may_be_heading and is_heading(first, second) { return none }
+
+  angle = parse_angle(first) else fail BadLine { line, problem: :bad_angle }
+  radius = parse_radius(second) else fail BadLine { line, problem: :bad_radius }
+  Reading { line, angle, radius }
 }
 
 const ascii_breaks = ascii_set("\r\u{b}\u{c}")
@@ -39,6 +58,8 @@ const ascii_breaks = ascii_set("\r\u{b}\u{c}")
 // Whether an editor might show this as several lines. A comment or a heading on the first of them
 // would swallow the rest.
 fn has_stray_break(text: [u8]) -> Bool {
+  claim result == not is_one_line(text)
+
   inside = text.trim()
   if inside.find_in(ascii_breaks) is not none { return true }
 
@@ -51,6 +72,8 @@ fn parse_radius(field: [u8]) -> Radius? { Radius.of(try field.to_float()) }
 
 // A line with a comma is split only there, so that "10 25,3" isn't taken for 10 and 25.
 fn fields(content: [u8]) -> List<[u8]> {
+  claim result == split_fields(content)
+
   if content.has(',') {
     content.split(',').map(field => field.trim())
   } else {
@@ -62,4 +85,67 @@ fn fields(content: [u8]) -> List<[u8]> {
 // reading, or columns in the wrong order.
 fn is_heading(first: [u8], second: [u8]) -> Bool {
   first.lower_ascii().starts_with("angle") and second.lower_ascii().starts_with("radius")
+}
+
+// The rest of this file says what a file means, for the claims. It shares no code with the parser.
+
+pub spec fn lines_of(input: [u8]) -> List<List<u8>> {
+  (input.strip_prefix("\u{feff}") else input).parts('\n')
+}
+
+// Whether each line is a reading, a heading or empty, and the readings are those, once and in
+// order.
+pub spec fn accounts_for(readings: [Reading], lines: [List<u8>]) -> Bool {
+  every reading in readings {
+    1 <= reading.line <= lines.size and spells(lines[reading.line - 1], reading)
+  }
+    and every k in 1..readings.size { readings[k - 1].line < readings[k].line }
+    and every i in 0..lines.size {
+      is_skippable(lines[i]) or any reading in readings { reading.line == i + 1 }
+    }
+}
+
+spec fn is_skippable(line: [u8]) -> Bool {
+  opaque
+  is_one_line(line) and (content_of(line).is_empty() or names_columns(line))
+}
+
+spec fn is_one_line(line: [u8]) -> Bool {
+  inside = line.trim()
+  every byte in inside { byte != '\r' and byte != 0x0b and byte != 0x0c }
+    and not (inside.contains("\u{85}")
+      or inside.contains("\u{2028}")
+      or inside.contains("\u{2029}"))
+}
+
+spec fn content_of(line: [u8]) -> [u8] { line.cut('#').0.trim() }
+
+spec fn split_fields(content: [u8]) -> List<List<u8>> {
+  if content.has(',') { content.parts(',').map(field => field.trim()) } else { content.word_list() }
+}
+
+spec fn names_columns(line: [u8]) -> Bool {
+  split_fields(content_of(line)) is [first, second]
+    and first.lower_ascii().starts_with("angle")
+    and second.lower_ascii().starts_with("radius")
+}
+
+spec fn spells(line: [u8], reading: Reading) -> Bool {
+  opaque
+  is_one_line(line)
+    and split_fields(content_of(line)) is [first, second]
+    and first.to_float() == reading.angle
+    and second.to_float() == reading.radius
+}
+
+spec fn is_good(line: [u8]) -> Bool {
+  opaque
+  is_one_line(line)
+    and (content_of(line).is_empty()
+      or (split_fields(content_of(line)) is [first, second]
+        and first.to_float() is some(angle)
+        and angle.is_finite()
+        and second.to_float() is some(radius)
+        and radius.is_finite()
+        and radius > 0.0))
 }
