@@ -29,11 +29,19 @@ fn bisector(pair: Pair) -> Line {
 
 // Returns none if the lines are the same.
 fn Line.crossing(self, other: Line) -> Center? {
-  x = @b * other.c - @c * other.b
-  y = @c * other.a - @a * other.c
-  w = @a * other.b - @b * other.a
+  x = determinant(@b, @c, other.b, other.c)
+  y = determinant(@c, @a, other.c, other.a)
+  w = determinant(@a, @b, other.a, other.b)
   if x == 0.0 and y == 0.0 and w == 0.0 { return none }
   if w < 0.0 { Center { x: -x, y: -y, w: -w } } else { Center { x, y, w } }
+}
+
+// Returns a * d - b * c, by Kahan's method, which is right to the last digit or two. For lines that
+// are nearly parallel the products nearly cancel, and their rounding would put the crossing many
+// steps away from either line.
+fn determinant(a: F64, b: F64, c: F64, d: F64) -> F64 {
+  product = b * c
+  a.mul_add(d, -product) - b.mul_add(c, -product)
 }
 
 // Returns how much farther the point is from this center than the origin is. Subtracting the two

@@ -1,3 +1,4 @@
+import big { Integer }
 import random
 
 // About the size of a real part on the grid, in ticks.
@@ -103,4 +104,117 @@ test "points in a row, or in a straight band, have no center" {
 
   band = [-3.0, 0.0, 3.0].flat_map(y => [at(0.9, y), at(1.1, y)])
   expect best_center(band + [at(0.9, 1.0), at(1.1, -1.0)]) is none
+}
+
+// The model: the thinnest ring has two points on each circle, so it tries every center that's
+// equally far from one pair of points and from another. It has no working set, rules out no pair,
+// and uses integers of any size, so it's right to 3 ticks however the bisectors cross.
+
+// The least gaps for the centers that are on the grid, and for those beyond it or infinitely far.
+data LeastGaps { near: F64, far: F64 }
+
+fn least_gaps(points: [Point]) -> LeastGaps {
+  // Each of these is (a, b, c), for the centers where a * x + b * y == c.
+  var lines = List<(Integer, Integer, Integer)>()
+  for i, p in points {
+    for q in points[..i] {
+      c = i128(p.x) * p.x + i128(p.y) * p.y - i128(q.x) * q.x - i128(q.y) * q.y
+      lines.push(
+        (Integer.from_int(2 * (p.x - q.x)), Integer.from_int(2 * (p.y - q.y)), Integer.from_i128(c))
+      )
+    }
+  }
+
+  var least = LeastGaps { near: F64.infinity(), far: band_width(points) }
+  for i, (a, b, c) in lines {
+    for (d, e, f) in lines[..i] {
+      determinant = a.mul(e).sub(b.mul(d))
+      x = c.mul(e).sub(b.mul(f)).div_rounded(determinant, :half_even) else continue
+      y = a.mul(f).sub(c.mul(d)).div_rounded(determinant, :half_even) else never
+      edit gap = if is_on_grid(x) and is_on_grid(y) { least.near } else { least.far }
+      gap = min(gap, exact_gap(points, x, y))
+    }
+  }
+
+  least
+}
+
+fn is_on_grid(coordinate: Integer) -> Bool {
+  coordinate.abs().compare(Integer.from_int(max_coordinate)) <= 0
+}
+
+fn exact_gap(points: [Point], x: Integer, y: Integer) -> F64 {
+  var squares =
+    points.map(point => x.sub_int(point.x).pow(2).add(y.sub_int(point.y).pow(2)).magnitude)
+  squares.sort_with((a, b) => a.compare(b) < 0)
+  gap = squares[squares.size - 1].sqrt().checked_sub(squares[0].sqrt()) else never
+  gap.to_integer().to_float() else never
+}
+
+fn expect_thinnest(points: [Point]) {
+  least = least_gaps(points)
+  if best_center(points) is some(center) {
+    gap = exact_gap(points, Integer.from_int(center.x), Integer.from_int(center.y))
+
+    // Rounding the center to a step moves it up to 708 ticks, and each circle may lose that much.
+    // The lower limit checks the model, which would pass anything if it missed the best center.
+    expect -5.0 <= gap - min(least.near, least.far) <= 1450.0
+  } else {
+    expect least.far <= least.near + 30.0
+  }
+}
+
+type Shape =
+  | scattered  // with many locally best centers
+  | lattice    // with ties, repeats and straight rows
+  | round
+  | short_arc  // whose best center may be far away
+  | twins      // where each outer contact is almost straight behind an inner one
+
+fn draw(shape: Shape, seed: Int) -> List<Point> {
+  var rng = random.new(seed)
+  (x, y) = (rng.float() * 6.0 - 3.0, rng.float() * 6.0 - 3.0)
+  gap = 0.1.pow(1.0 + rng.float() * 7.0)
+  var points = List<Point>()
+  for i in 0..rng.between(4, 8) {
+    (angle, depth) = (rng.float() * 6.3, rng.float() * gap)
+    match shape {
+      :scattered => points.push(at(rng.float() * 14.0 - 7.0, rng.float() * 14.0 - 7.0))
+      :lattice => points.push(at(F64(rng.between(-2, 2)), F64(rng.between(-2, 2))))
+      :round => points.push(around(x, y, angle, 5.0 + depth))
+      :short_arc => points.push(around(x, y, angle * gap.sqrt(), 5.0 + depth))
+      :twins => {
+        points.push(around(x, y, angle, if i < 2 { 5.0 } else { 5.0 + depth }))
+        if i < 2 {
+          points.push(around(x, y, angle + (depth - gap / 2.0) / 100.0, 5.0 + gap))
+        }
+      }
+    }
+  }
+
+  rng.shuffle(edit points)
+  points
+}
+
+fn around(x: F64, y: F64, angle: F64, radius: F64) -> Point {
+  at(x + radius * angle.cos(), y + radius * angle.sin())
+}
+
+test "the ring is as thin as any that's found by trying every center" (seed: u32) {
+  for shape in Shape.all { expect_thinnest(draw(shape, seed)) }
+}
+
+// Each of these was once given a ring that was several steps too wide.
+test "the center is right even where the bisectors are nearly parallel" {
+  expect_thinnest(draw(:twins, 64))
+
+  readings = [
+    (135.26474932652903, 9.651969932548198),
+    (135.26439225705653, 9.65656201574366),
+    (-88.55664313959538, 3.671665705555473),
+    (-88.53105829089327, 3.675955171076946),
+    (73.76467187562876, 7.205866663482882),
+    (167.0367327828019, 8.982320427122003),
+  ]
+  expect_thinnest(readings.map(((angle, radius)) => around(0.0, 0.0, angle.to_radians(), radius)))
 }
