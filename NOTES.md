@@ -17,7 +17,7 @@
 - The tolerance is required and must be above zero, since no default suits every unit. It never changes the zone.
 - A tolerance below 3 in the last printed digit may miss true contacts. If the result then isn't certified, the report says so.
 - A radius must be above zero. Angles may be negative, repeated, unsorted or beyond 360°.
-- Numbers are read to about 16 significant digits, so an angle of many thousands of turns loses some of its fraction.
+- A number of up to 15 significant digits is taken as it was written, even an angle of many turns. A longer one is rounded to about 16 digits, and one below 1e-307 to fewer.
 - One bad line stops the run, and the message gives its number.
 - Lines end with LF or CR LF. A line with any other break in the middle of its text, even in a comment, is a bad line: a lone carriage return, a form feed, a vertical tab, U+0085, U+2028 or U+2029.
 - A heading is two fields that begin with "angle" and "radius", in that order and in either case, before the first reading.

@@ -5,7 +5,7 @@
 // only by the spread of those cosines. The least spread over all u is the width of the directions,
 // drawn as points on a unit circle. Errors of ±e spread the radii by 2e, so they can pass for a
 // move of 2e / width. That factor, 2 / width, is the swing.
-import ./grid { Point }
+import ./grid { Point, within_turn }
 
 // The largest swing that's accepted. A full circle has 1, a half 2, a third 4 and a quarter 6.8.
 pub const max_swing = 5.0
@@ -17,7 +17,7 @@ pub data Coverage {
 
 // Measures directions that are given in degrees.
 pub fn Coverage.of_angles(degrees: [F64]) -> Coverage {
-  angles = degrees.map(angle => angle.floor_mod(360.0)).sorted()
+  angles = degrees.map(within_turn).sorted()
   var width = if angles.is_empty() { 0.0 } else { 2.0 }, widest_gap = 0.0
 
   // A polygon is narrowest across one of its sides, and each side here spans a gap.

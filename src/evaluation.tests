@@ -35,6 +35,18 @@ test "the unit doesn't matter" {
   expect found.certificate == Certificate { contacts: [0, 1, 2, 3] }
 }
 
+test "whole turns don't change the zone, or the coverage" {
+  rows = [(98.181, 2.667), (248.4, 2.012), (338.524, 2.812), (218.558, 1.921), (349.736, 2.909)]
+  turned = rows.map(row => ((row.0 + 360e9).round_to(3), row.1))
+  expect evaluate(polar(turned), 1e-9).zone == evaluate(polar(rows), 1e-9).zone
+
+  // These are all 280°, though their floats aren't.
+  expect evaluate(
+    polar([1e23, 1e24, 1e25, 1e26, 1e27].map(angle => (angle, 1.0))),
+    0.1,
+  ) fails :narrow_angles(_)
+}
+
 test "a tolerance may be larger than the part, or finer than the last digit" {
   readings = circle(25.0, 1.0, 0, 359)
   expect evaluate(readings, 1e308).outer_contacts.size == 360

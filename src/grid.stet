@@ -9,6 +9,9 @@ pub const max_radius = 1_000_000_000_000_000
 // There's room for a center that's a hundred times as far out as any measured point.
 pub const max_coordinate = 100 * max_radius
 
+// Putting a reading on the grid moves each of its coordinates by at most this many ticks.
+pub const max_drift = 3
+
 pub type Coordinate = Int where -max_coordinate <= it <= max_coordinate
 pub type Length = Int where 0 <= it <= 4 * max_coordinate
 pub data Point { x: Coordinate, y: Coordinate }
@@ -56,9 +59,23 @@ pub fn Scale.ticks(self, length: F64) -> F64 {
 }
 
 pub fn Scale.point(self, degrees: F64, radius: F64) -> Point {
-  angle = degrees.floor_mod(360.0).to_radians()
+  angle = within_turn(degrees).to_radians()
   ticks = @ticks(radius)
   Point { x: nearest_tick(ticks * angle.cos()), y: nearest_tick(ticks * angle.sin()) }
+}
+
+// Returns the same direction, from 0° up to 360°. Whole turns come off the decimal digits, since
+// the float nearest to a large angle can be off by enough to put its point outside the zone.
+pub fn within_turn(degrees: F64) -> F64 {
+  if degrees.abs() < 360.0 { return degrees.floor_mod(360.0) }
+
+  (digits, exponent) = degrees.decimal_digits() else panic("an angle is finite")
+  if exponent < 0 {
+    return F64.from_decimal(digits.floor_mod(360 * 10.pow(-exponent)), exponent)
+  }
+
+  // Every power of ten from 1,000 up leaves the same remainder, 280.
+  F64((digits.floor_mod(360) * 10.pow(min(exponent, 3))) % 360)
 }
 
 fn nearest_tick(ticks: F64) -> Coordinate {

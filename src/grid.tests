@@ -1,3 +1,6 @@
+import big { Integer }
+import random
+
 test "a distance is rounded down" {
   origin = Point { x: 0, y: 0 }
   expect origin.distance(origin) == 0
@@ -31,4 +34,74 @@ test "lengths are written to the 12th digit of the largest radius" {
   expect Scale.fitting(5e11).format(7000) == "7"
   expect Scale.fitting(5e13).format(-7000) == "-700"
   expect Scale.fitting(5e13).format(0) == "0"
+}
+
+test "whole turns come off an angle as it was written" {
+  expect within_turn(each(2.4, 362.4, 722.4, 360_000_000_002.4, -717.6)) == 2.4
+  expect within_turn(each(360.0, -360.0, 3.6e300, -1e-300)) == 0.0
+  expect within_turn(each(1e3, 1e23, 1e308, -80.0)) == 280.0
+  expect within_turn(-1e23) == 80.0
+  expect within_turn(3700.0) == 100.0
+}
+
+// The model of the grid works in whole numbers, with 30 decimal places.
+fn times_ten_to(number: Integer, exponent: Int) -> Integer {
+  power = Integer.from_int(10).pow(exponent.abs())
+  if exponent >= 0 { return number.mul(power) }
+  number.div_rounded(power, :floor) else never
+}
+
+fn fixed(digits: Int, exponent: Int) -> Integer {
+  times_ten_to(Integer.from_int(digits), exponent + 30)
+}
+
+fn product(a: Integer, b: Integer) -> Integer { times_ten_to(a.mul(b), -30) }
+fn quotient(a: Integer, b: Int) -> Integer { a.div_rounded(Integer.from_int(b), :floor) else never }
+
+// Returns the cosine and the sine, by their series.
+fn exact_direction(degrees: Integer) -> (Integer, Integer) {
+  pi = Integer.parse_decimal("3141592653589793238462643383280") else never
+  turns = degrees.div_rounded(fixed(360, 0), :floor) else never
+  angle = quotient(product(degrees.sub(turns.mul(fixed(360, 0))), pi), 180)
+  var cosine = fixed(0, 0), sine = fixed(0, 0), term = fixed(1, 0)
+  for n in 0..60 {
+    edit sum = if n % 2 == 0 { cosine } else { sine }
+    sum = if n % 4 < 2 { sum.add(term) } else { sum.sub(term) }
+    term = quotient(product(term, angle), n + 1)
+  }
+
+  (cosine, sine)
+}
+
+fn is_within(ticks: Int, exact: Integer, limit: Int) -> Bool {
+  fixed(ticks, 0).sub(exact).abs().compare(fixed(limit, 0)) <= 0
+}
+
+// What's proved is about the points on the grid, so it rests on this.
+test "a point on the grid is within 3 ticks of the reading as it was written" (seed: u32) {
+  var rng = random.new(seed)
+  unit = rng.between(-290, 290)
+  scale = Scale.fitting(F64.from_decimal(max_radius - 1, unit))
+  for angle_exponent in [-13, -12, rng.between(-20, 20)] {
+    (angle_digits, radius_digits) =
+      (rng.between(1 - max_radius, max_radius), rng.between(1, max_radius - 1))
+    radius_exponent = -rng.below(2)
+    point = scale.point(
+      F64.from_decimal(angle_digits, angle_exponent),
+      F64.from_decimal(radius_digits, unit + radius_exponent),
+    )
+    (cosine, sine) = exact_direction(fixed(angle_digits, angle_exponent))
+    radius = fixed(radius_digits, radius_exponent)
+    expect is_within(point.x, product(radius, cosine), max_drift)
+    expect is_within(point.y, product(radius, sine), max_drift)
+  }
+}
+
+type Unit = Int where -40 <= it <= 40
+
+test "a length is written exactly, in any unit" (steps: i32, unit: Unit) {
+  scale = Scale.fitting(F64.from_decimal(1, unit))
+  written = scale.format(Int(steps) * ticks_per_step)
+  expect written.to_float() == F64.from_decimal(steps, unit - 11)
+  expect (written.cut('.').1?.size else 0) == max(11 - unit, 0)
 }
