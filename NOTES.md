@@ -3,7 +3,7 @@
 ## Open questions about the spec
 - **How little coverage is too little?** The spec leaves it to the builder. We refuse when a measuring error could pass for a shift of the center more than 5 times as large, which rules out a single arc of under about 106°. Does that suit the parts that are inspected?
 - **May a point that touches both circles help to certify?** We say yes, as either kind of contact but only once. Otherwise a perfect part could never be certified. So a tolerance as wide as the gap makes certifying easy.
-- **Do an outer and an inner contact in exactly the same direction alternate?** We say no. So when repeated readings at one angle make up the whole gap, a true minimum zone can, rarely, be reported as not certified.
+- **Do an outer and an inner contact in exactly the same direction alternate?** We say no, and nor do two whose directions are so close that rounding could have parted them (a few trillionths of a degree, on a round part). So when repeated readings at one angle make up the whole gap, a true minimum zone can, rarely, be reported as not certified.
 
 ## Rules that must always hold
 1. Every point that I measured lies in the zone as it's printed, by its true distance from the printed center.

@@ -43,6 +43,20 @@ test "a point that touches both circles counts only once" {
   expect certify(ring, points + [at(:middle, 300.0)], 60) is not none
 }
 
+test "contacts that only rounding could have put in different directions don't alternate" {
+  // A tenth of a degree is 2 ticks on this ring.
+  start = each(0.0, 30.0, 180.0, 300.0)
+  points: List<Point> = [
+    at(:outer, start - 0.1),
+    at(:inner, start + 0.1),
+    at(:outer, start + 120.0),
+    at(:inner, start + 240.0),
+  ]
+  expect certify(ring, points, 5) is none
+  expect certify(ring, points + [at(:inner, start + 1.0)], 5) is not none
+  expect certify(ring, points + [at(:outer, start - 1.0)], 5) is not none
+}
+
 // The eight directions of a compass are exact on the grid.
 type Heading = Int where 0 <= it < 8
 type Spots = List<(Place, Heading)> where it.size <= 10

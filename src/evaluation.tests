@@ -122,8 +122,17 @@ test "of centers that tie, the search picks one that can be certified" {
 }
 
 test "a minimum zone whose contacts lie in only three directions isn't certified" {
-  rows = [0.0, 180.0, 270.0].flat_map(angle => [(angle, 25.0), (angle, 25.002)])
-  found = evaluate(polar(rows + [(90.0, 25.001)]), 1e-8)
+  // Off the axes, rounding to the grid gives two readings at one angle slightly different
+  // directions.
+  start = F64(each(0..30)) * 3.1
+  rows = [0.0, 180.0, 270.0].flat_map(angle => [(start + angle, 25.0), (start + angle, 25.002)])
+  found = evaluate(polar(rows + [(start + 90.0, 25.001)]), 1e-8)
   expect found.zone.center == Point { x: 0, y: 0 }
   expect found.certificate is none
+}
+
+test "a direction that's measured twice counts once, however it's written" {
+  (first, again) = each((2.4, 722.4), (2.4, -357.6), (0.1, 360.1), (359.9, -0.1), (0.7, -359.3))
+  rows = [first, first + 120.0, first + 240.0, again].map(angle => (angle, 9.4))
+  expect evaluate(polar(rows), 1e-8).certificate is none
 }
