@@ -4,7 +4,7 @@ import ./coverage { Coverage }
 import ./grid { Length, Point, Scale, max_coordinate }
 import ./readings { Reading }
 import ./search
-import ./zone { Zone, holds, lists_contacts }
+import ./zone { Circle, Zone, holds, is_near, lists_contacts }
 
 pub type Tolerance = F64 where it.is_finite() and it > 0.0, "must be a number above zero"
 
@@ -27,9 +27,42 @@ pub data Evaluation {
 }
 
 pub fn evaluate(readings: [Reading], tolerance: Tolerance) -> Evaluation {
+  // The points are the user's readings, in order, on the grid that fits the largest radius.
   claim if succeeds { result.points.size == readings.size }
   claim if succeeds {
+    every i, reading in readings {
+      result.points[i] == result.scale.point(reading.angle, reading.radius)
+    }
+  }
+
+  claim if succeeds {
+    readings.map(reading => reading.radius).max() is some(largest)
+      and result.scale == Scale.fitting(largest)
+  }
+
+  // The tolerance is the user's, less any fraction of a tick, up to a limit that loses no contact.
+  claim if succeeds {
+    result.tolerance == result.scale.ticks(tolerance).to_int_clamped(0, 4 * max_coordinate)
+  }
+
+  claim if succeeds {
     every point in result.points { holds(result.zone, point) }
+  }
+
+  // The center is the one that the search found, and neither circle is more than 1.1 steps from a
+  // point. That the search finds the best center is only tested.
+  claim if succeeds { search.best_center(result.points) == result.zone.center }
+  claim if succeeds {
+    any point in result.points { is_near(result.zone, :outer, point, 1100) }
+      and any point in result.points { is_near(result.zone, :inner, point, 1100) }
+  }
+
+  // The zone is in whole steps, so printing it rounds nothing.
+  claim if succeeds {
+    result.zone.center.x % 1000 == 0
+      and result.zone.center.y % 1000 == 0
+      and result.zone.inner % 1000 == 0
+      and result.zone.outer % 1000 == 0
   }
 
   claim if succeeds {
@@ -43,12 +76,34 @@ pub fn evaluate(readings: [Reading], tolerance: Tolerance) -> Evaluation {
     certifies(found, result.zone, result.points, result.tolerance)
   }
 
+  // There's no result unless the swing is at most 5, both for the angles in the file and as seen
+  // from the center. Working out a swing is only tested.
+  claim if succeeds {
+    readings.size >= 4
+      and Coverage.of_angles(readings.map(reading => reading.angle)).swing() <= 5.0
+      and identical(result.coverage, Coverage.around(result.zone.center, result.points))
+      and result.coverage.swing() <= 5.0
+  }
+
+  // Readings are refused only for a reason that's true of them.
+  claim if fails :too_few_points(count) { count == readings.size and count < 4 }
+  claim if fails :narrow_angles(seen) {
+    identical(seen, Coverage.of_angles(readings.map(reading => reading.angle)))
+      and not (seen.swing() <= 5.0)
+  }
+
+  claim if fails :nearly_straight { search.best_center(place(readings).1) is none }
+  claim if fails :narrow_arc(seen) {
+    search.best_center(place(readings).1) is some(best)
+      and identical(seen, Coverage.around(best, place(readings).1))
+      and not (seen.swing() <= 5.0)
+  }
+
   if readings.size < 4 { fail Refusal.too_few_points(readings.size) }
   measured = Coverage.of_angles(readings.map(reading => reading.angle))
   if not measured.is_adequate() { fail Refusal.narrow_angles(measured) }
 
-  scale = Scale.fitting(readings.map(reading => reading.radius).max() else never)
-  points = readings.map(reading => scale.point(reading.angle, reading.radius))
+  (scale, points) = place(readings)
   center = search.best_center(points) else fail Refusal.nearly_straight
 
   // An origin that's close to the part's wall sees even a short arc under a wide angle.
@@ -68,4 +123,16 @@ pub fn evaluate(readings: [Reading], tolerance: Tolerance) -> Evaluation {
     inner_contacts: zone.contacts(:inner, points, reach),
     certificate: certify(zone, points, reach),
   }
+}
+
+// Puts the readings on the grid that fits the largest radius.
+fn place(readings: [Reading]) -> (Scale, List<Point>) {
+  require readings.size > 0
+
+  scale = Scale.fitting(readings.map(reading => reading.radius).max() else never)
+  (scale, readings.map(reading => scale.point(reading.angle, reading.radius)))
+}
+
+pub proof fn largest_tolerance_loses_no_contact(zone: Zone, circle: Circle, point: Point) {
+  claim is_near(zone, circle, point, 4 * max_coordinate)
 }

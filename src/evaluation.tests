@@ -53,6 +53,29 @@ test "a tolerance may be larger than the part, or finer than the last digit" {
   expect evaluate(readings, 1e-300).certificate is none
 }
 
+type Unit = Int where -290 <= it <= 290
+
+test "the tolerance reaches exactly as far as the user said, in any unit" (depth: u32, unit: Unit) {
+  // In ticks, the printed circles are at 2e14 - 1,000 and 3e14 + 1,000.
+  (inner, outer) = (200_000_000_000_000, 300_000_000_000_000)
+  rows = [
+    (0.0, outer),
+    (90.0, inner),
+    (180.0, outer),
+    (270.0, inner),
+    (0.0, outer - depth),
+    (90.0, inner + depth),
+  ]
+  readings = polar(rows.map(row => (row.0, F64.from_decimal(row.1, unit))))
+
+  enough = evaluate(readings, F64.from_decimal(Int(depth) + 1000, unit))
+  expect enough.outer_contacts == [0, 2, 4] and enough.inner_contacts == [1, 3, 5]
+
+  short = evaluate(readings, F64.from_decimal(Int(depth) * 10 + 9999, unit - 1))
+  expect not short.outer_contacts.has(4) and not short.inner_contacts.has(5)
+  expect short.zone == enough.zone
+}
+
 test "poorly spread readings are refused" {
   expect evaluate([], 0.1) fails :too_few_points(0)
   expect evaluate(polar([(0.0, 1.0), (120.0, 1.0), (240.0, 1.0)]), 0.1) fails :too_few_points(3)
@@ -65,6 +88,55 @@ test "wide angles are refused if they reach only a short arc of the part" {
 
   wall = [-70.0, -30.0, 0.0, 30.0, 70.0].map(angle => (angle, 1.0 / angle.to_radians().cos()))
   expect evaluate(polar(wall), 0.1) fails :nearly_straight
+}
+
+// Returns the least spread of the radii that moving the center by 1 can cause. The worst move is
+// square to the chord between two of the directions, so this tries all of those.
+fn least_spread(radians: [F64]) -> F64 {
+  var least = F64.infinity()
+  for a in radians {
+    for b in radians {
+      changes = radians.map(angle => (angle - (a + b) / 2.0).cos())
+      least = min(least, (changes.max() else never) - (changes.min() else never))
+    }
+  }
+
+  least
+}
+
+// Measures a perfect circle at a few angles, in one arc or in two opposite ones.
+test "there's a zone if and only if no error can swing the center over 5 times as far" (seed: u32) {
+  var rng = random.new(seed)
+  (start, length, sides) = (rng.between(-400, 400), rng.between(1, 200), rng.between(1, 2))
+  offset = rng.choice([0.0, 1.0, 15.0, 24.0]) else never
+  readings = List.filled_by(rng.between(4, 9), _ => {
+    degrees = start + rng.below(sides) * 180 + rng.between(0, length / (sides * sides))
+    circle(25.0, offset, degrees, degrees)[0]
+  })
+
+  angles = readings.map(reading => reading.angle.to_radians())
+  bearings = List.filled_by(readings.size, i => {
+    (readings[i].radius * angles[i].sin()).atan2(readings[i].radius * angles[i].cos() - offset)
+  })
+
+  if 2.0 / least_spread(angles) > 5.0 {
+    expect evaluate(readings, 0.001) fails :narrow_angles(_)
+  } else if 2.0 / least_spread(bearings) > 5.0 {
+    expect evaluate(readings, 0.001) fails :narrow_arc(_)
+  } else {
+    found = evaluate(readings, 0.001)
+    expect found.coverage.swing().is_near(2.0 / least_spread(bearings), 1e-6)
+
+    // This is the harm that the limit is for, however a swing is worked out. Errors of 1e-6 can
+    // hide a move of 5e-6, and the new zone's own gap as much again.
+    noisy = readings.map(reading => Reading {
+      ..reading,
+      radius: reading.radius + (rng.float() - 0.5) * 2e-6,
+    })
+
+    moved = evaluate(noisy, 0.001).zone.center
+    expect (printed(found, moved.x) - offset).hypot(printed(found, moved.y)) <= 1e-5
+  }
 }
 
 // A gauge rounds its readings, so many of them tie, and it may go around more than once.

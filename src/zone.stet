@@ -32,6 +32,7 @@ pub fn Zone.around(center: Point, points: [Point]) -> Zone {
   require points.size > 0
 
   claim result.center == center
+  claim result.inner % 1000 == 0 and result.outer % 1000 == 0
   claim every point in points { holds(result, point) }
 
   // Neither circle is more than 1.1 steps from a point.
