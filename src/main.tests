@@ -1,4 +1,5 @@
 // These tests run the real main on a simulated machine.
+import random
 import server/scenarios { CommandResult, run_command, start_command }
 
 // Around (3, 0), these are at (5, 0), (0, 4), (-5, 0), (0, -4) and (4.5, 0).
@@ -117,5 +118,76 @@ test "a report that's lost isn't passed off as certified" with scenarios {
     process = start_command("oval -t 1")
     process.close_output()
     expect process.wait_for_exit(1m) == 4
+  })
+}
+
+// Returns the words of each row in the report's table of this circle's contacts.
+fn contact_rows(printed: Str, circle: Str) -> List<List<Str>> {
+  table =
+    printed.split_text("\n\n").first_where(part => part.contains(" {circle} contact")) else never
+  table.lines()[2..].map(row => row.words().list())
+}
+
+fn number(word: Str) -> F64 { word.to_float() else panic("{word} isn't a number") }
+
+// The claims stop at the report's text. So this judges that text by the file's, as an inspector
+// would.
+test "the report is true of the file, line by line" (seed: u32) with scenarios {
+  var rng = random.new(seed)
+  (count, size) = (rng.between(5, 24), 10.0.powi(rng.between(-4, 14)))
+  (offset_x, offset_y) = (rng.float() - 0.5, rng.float() - 0.5)
+  tolerance = size * (0.001 + rng.float() * 0.02)
+  var file = "angle radius\n", lines = List<(Int, F64, F64)>()
+  var positions = List.filled_by(count, i => i)
+  rng.shuffle(edit positions)
+  for position in positions {
+    file.add(rng.choice(["", "", "\n", "# 45 2\r\n"]) else never)
+    direction = (F64(position) + rng.float() / 2.0) * 360.0 / F64(count)
+    x = offset_x + (3.0 + rng.float() * 0.05) * direction.to_radians().cos()
+    y = offset_y + (3.0 + rng.float() * 0.05) * direction.to_radians().sin()
+    (angle, radius) = (y.atan2(x).to_degrees(), x.hypot(y) * size)
+    file.add("{angle} {radius}\n")
+    lines.push((file.count("\n"), angle, radius))
+  }
+
+  with_tool(() => {
+    result = run_command("- -t {tolerance}", input: file)
+    expect result.exit_code == 0 and result.stderr == ""
+
+    top = result.stdout.lines()
+    [x, y, outer, inner, gap] =
+      top[..5].map(row => number(row.words().last() else never)) else never
+    expect gap.is_near(outer - inner, size * 1e-14)
+    expect top[6].starts_with("{count} points,")
+
+    var distances = Map<Int, F64>(), bearings = Map<Int, F64>()
+    for (line, angle, radius) in lines {
+      (dx, dy) = (radius * angle.to_radians().cos() - x, radius * angle.to_radians().sin() - y)
+      distances[line] = dx.hypot(dy)
+      bearings[line] = dy.atan2(dx).to_degrees()
+      expect inner < distances[line] < outer
+    }
+
+    for (circle, edge) in [("outer", outer), ("inner", inner)] {
+      rows = contact_rows(result.stdout, circle)
+      expect rows.map(row => (row[0].to_int() else never, number(row[1]), number(row[2])))
+        == lines.filter(line => (distances[line.0] - edge).abs() <= tolerance)
+      for row in rows {
+        expect number(row[3]).is_near(distances[row[0].to_int() else never], size * 0.51e-11)
+      }
+    }
+
+    // Four contacts that are in order make just one turn between them.
+    cited = top[7].words().filter_map(word => word.to_int())
+    expect cited.size == 4
+    var degrees = 0.0
+    for i, line in cited {
+      expect (distances[line] - if i % 2 == 0 { outer } else { inner }).abs() <= tolerance
+      arc = (bearings[cited[(i + 1) % 4]] - bearings[line]).floor_mod(360.0)
+      expect arc > 0.0
+      degrees += arc
+    }
+
+    expect degrees.is_near(360.0, 1e-9)
   })
 }
