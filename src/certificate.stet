@@ -180,9 +180,10 @@ pub proof fn drift_keeps_order(center: Point, points: [Point; 3], moved: [Point;
 
   claim in_order(center, moved[0], moved[1], moved[2])
 
-  drift_keeps_turn(center, points[0], points[1], moved[0], moved[1])
-  drift_keeps_turn(center, points[1], points[2], moved[1], moved[2])
-  drift_keeps_turn(center, points[2], points[0], moved[2], moved[0])
+  // The order rests on the signs of three turns, and each of them is kept.
+  drift_keeps_turn(center, points[0], points[1], moved[0], moved[1])  // the first
+  drift_keeps_turn(center, points[1], points[2], moved[1], moved[2])  // the second
+  drift_keeps_turn(center, points[2], points[0], moved[2], moved[0])  // the third
 }
 
 proof fn drift_keeps_turn(center: Point, a: Point, b: Point, moved_a: Point, moved_b: Point) {
