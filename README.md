@@ -41,18 +41,32 @@ The center is given from the measuring origin, with x toward 0° and y toward 90
 ## Methods
 **The search** uses true distances, and covers the whole plane, so it can't stop at a center that's only locally best. It solves a small working set of points completely, by trying each center that's equally far from two outer points and from two inner ones. No ring around all the points can be thinner than that one, so if it holds them all, it's the answer. Otherwise the nearest and farthest points join the set, and it tries again. A million points from a round part take a second or two.
 
-**The certificate** comes from a separate check, which sees only the points, the printed zone and the tolerance, and uses exact arithmetic.
+**The certificate** comes from a separate check, which sees only the points, the printed zone and the tolerance, and uses exact arithmetic. Two contacts count as one direction if rounding could have parted them.
 
 **Coverage** is measured by the *swing*: how far the center could move, as a multiple of a radial measuring error, with that error hiding the move. It's 2 divided by the narrowest width of the measured directions, drawn as points on a circle of radius 1. A full circle has a swing of 1, a half 2, a third 4 and a quarter 6.8. Anything above 5 is refused, such as a single arc of 106° or less, or two small clusters on opposite sides. The test is applied to the angles in the file, and again to the directions from the center that was found, whose swing is the one in the report.
 
 ## What's proved and what's tested
-The points are first rounded to a grid that's 1,000 times finer than the last printed digit. For the points on that grid, it's proved that whenever there's a result:
-- Every point lies in the zone, by its true distance from the center.
-- Each circle's contacts are exactly the points that are within the tolerance of it.
-- A certificate's four contacts lie in four different directions, and alternate between the circles going around the center.
+The readings are first rounded to a grid, whose *ticks* are 1,000 times finer than the last printed digit. The proofs about distances and directions are about the points on that grid. None of them rules out a crash, or a search that doesn't end.
 
-The rest is only tested:
-- That no other center gives a thinner zone, beyond about 4 in the last digit. The search is compared with planted answers and with an independent downhill search.
-- That a certificate is found whenever there is one.
-- The swing, which is compared with trying every direction, and the refusals.
-- Reading the file, rounding to the grid, and printing. The printed zone is checked against the original readings, on generated parts and on a million points.
+### Proved
+**The file.** If it's accepted, each line is a reading, a heading, a comment or a blank, and has no stray line break inside it. The readings are exactly those lines' numbers, as floats, in order and with the right line numbers. A line that's called bad is never a valid reading, comment or blank.
+
+**The result.** Whenever there is one:
+- Its points are the readings, put on the grid one for one, and its tolerance is yours, in whole ticks.
+- Every point lies in the zone, by its true distance from the center.
+- The center is the one that the search found, and each circle is within 1.1 in the last digit of some point. The center and the radii need no more rounding to be printed.
+- Each circle's contacts are exactly the points that are within the tolerance of it.
+- A certificate's four contacts lie in four different directions, and alternate between the circles going around the center. They still would if each were moved by 3 ticks in x and y. Their order is checked on every run, and it's that check which is proved.
+- There are at least 4 readings, and the swing that was worked out is at most 5, both for the file's angles and as seen from the center.
+
+**A refusal** happens only for its stated reason: fewer than 4 readings, a swing that isn't at most 5, or a search that found no center on the grid. It exits with 3, and no zone is printed.
+
+**The command** evaluates all the readings that it read, with the tolerance that you gave, and writes no report but that one's. Apart from `--help`, it exits with 0 only if there's a certificate and the report was written.
+
+### Only tested
+- **That no other center gives a thinner zone,** beyond about 4 in the last digit, and that the search finds no center only when the best one is off the grid. On up to 10 points, it's compared with trying every candidate center, in integers of any size. It's also compared with a downhill search, and with planted answers on up to about 100 points.
+- **That the grid is true to the readings.** A point is within 3 ticks of a 30-digit calculation, in x and y, and the zone leaves it 100. A tolerance reaches exactly as far as it should, in any unit.
+- **Working out the swing.** It's compared with trying every direction, and so is the choice between a zone and a refusal. Small errors are added to accepted readings, to see that the center stays put.
+- **That a certificate is found whenever there is one** whose directions are clearly apart.
+- **The report's text,** and the wording of the messages. The printed zone, contacts and certificate are read back and checked against generated files, and the zone against a million points too.
+- **The rest of the command:** that it opens the file that you named, takes a heading only before the readings, and gives the other exit codes.
