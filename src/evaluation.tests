@@ -208,3 +208,10 @@ test "a direction that's measured twice counts once, however it's written" {
   rows = [first, first + 120.0, first + 240.0, again].map(angle => (angle, 9.4))
   expect evaluate(polar(rows), 1e-8).certificate is none
 }
+
+test "a part that's measured twice around is certified, wherever its angles start" {
+  start = each(0.0, 7.5)
+  radii = [500.001, 500.001, 500.001, 500.002, 500.002, 500.002, 500.003, 500.003]
+  rows = List.filled_by(8, i => (start + 90.0 * F64(i), radii[i]))
+  expect evaluate(polar(rows), 0.0001).certificate is not none
+}
