@@ -1,5 +1,7 @@
 import big { Integer }
 import random
+import ./certificate { certify }
+import ./zone { Zone }
 
 // About the size of a real part on the grid, in ticks.
 const unit = 1e14
@@ -110,10 +112,7 @@ test "points in a row, or in a straight band, have no center" {
 // equally far from one pair of points and from another. It has no working set, rules out no pair,
 // and uses integers of any size, so it's right to 3 ticks however the bisectors cross.
 
-// The least gaps for the centers that are on the grid, and for those beyond it or infinitely far.
-data LeastGaps { near: F64, far: F64 }
-
-fn least_gaps(points: [Point]) -> LeastGaps {
+fn every_center(points: [Point]) -> List<(Integer, Integer)> {
   // Each of these is (a, b, c), for the centers where a * x + b * y == c.
   var lines = List<(Integer, Integer, Integer)>()
   for i, p in points {
@@ -125,15 +124,27 @@ fn least_gaps(points: [Point]) -> LeastGaps {
     }
   }
 
-  var least = LeastGaps { near: F64.infinity(), far: band_width(points) }
+  var centers = List<(Integer, Integer)>()
   for i, (a, b, c) in lines {
     for (d, e, f) in lines[..i] {
       determinant = a.mul(e).sub(b.mul(d))
       x = c.mul(e).sub(b.mul(f)).div_rounded(determinant, :half_even) else continue
       y = a.mul(f).sub(c.mul(d)).div_rounded(determinant, :half_even) else never
-      edit gap = if is_on_grid(x) and is_on_grid(y) { least.near } else { least.far }
-      gap = min(gap, exact_gap(points, x, y))
+      centers.push((x, y))
     }
+  }
+
+  centers
+}
+
+// The least gaps for the centers that are on the grid, and for those beyond it or infinitely far.
+data LeastGaps { near: F64, far: F64 }
+
+fn least_gaps(points: [Point]) -> LeastGaps {
+  var least = LeastGaps { near: F64.infinity(), far: band_width(points) }
+  for (x, y) in every_center(points) {
+    edit gap = if is_on_grid(x) and is_on_grid(y) { least.near } else { least.far }
+    gap = min(gap, exact_gap(points, x, y))
   }
 
   least
@@ -217,4 +228,29 @@ test "the center is right even where the bisectors are nearly parallel" {
     (167.0367327828019, 8.982320427122003),
   ]
   expect_thinnest(readings.map(((angle, radius)) => around(0.0, 0.0, angle.to_radians(), radius)))
+}
+
+fn can_certify(center: Point, points: [Point]) -> Bool {
+  certify(Zone.around(center, points), points, 100 * ticks_per_step) is not none
+}
+
+fn printed(coordinate: Integer) -> Coordinate {
+  round_to_step(coordinate.to_float() else never) else never
+}
+
+// A gauge that goes around twice makes many centers tie, and only some of them can be certified.
+test "if any thinnest ring can be certified, the one that's found can" (seed: u32) {
+  var rng = random.new(seed)
+  start = rng.float() * 6.3
+  points = List.filled_by(8, i => {
+    around(0.0, 0.0, start + F64(i % 4) * 90.0.to_radians(), 5.0 + F64(rng.below(4)) * 1e-5)
+  })
+
+  least = least_gaps(points).near
+  is_possible = every_center(points).any(((x, y)) => {
+    exact_gap(points, x, y) <= least + 2.0
+      and can_certify(Point { x: printed(x), y: printed(y) }, points)
+  })
+
+  expect can_certify(best_center(points) else never, points) or not is_possible
 }
