@@ -151,7 +151,7 @@ fn sweep(
 }
 
 // Whether all four come in this order, starting from any of them.
-fn goes_around(center: Point, a: Point, b: Point, c: Point, d: Point) -> Bool {
+pub fn goes_around(center: Point, a: Point, b: Point, c: Point, d: Point) -> Bool {
   is_counterclockwise(center, a, b, c)
     and is_counterclockwise(center, b, c, d)
     and is_counterclockwise(center, c, d, a)

@@ -3,6 +3,7 @@
 // A few of the points, the working set, are solved completely, by trying every place where their
 // best center could be. No ring around all the points can be thinner than that one. So if it holds
 // them all it's the answer, and otherwise the points that stick out most join the working set.
+import ./certificate { goes_around }
 import ./grid { Coordinate, Point, max_coordinate, ticks_per_step }
 import ./pairs { Pair, add_point }
 
@@ -55,10 +56,6 @@ fn Center.height(self, point: Point) -> F64 {
   (@w * (x * x + y * y) - 2.0 * (x * @x + y * @y)) / sum
 }
 
-fn Center.bearing(self, point: Point) -> F64 {
-  (F64(point.y) * @w - @y).atan2(F64(point.x) * @w - @x)
-}
-
 // Returns the gap of the ring that holds the points, or none as soon as it reaches the limit.
 fn Center.gap_below(self, points: [Point], limit: F64) -> F64? {
   var low = F64.infinity(), high = -F64.infinity()
@@ -85,12 +82,11 @@ fn round_to_step(ticks: F64) -> Coordinate? {
 
 data Fit { center: Center, gap: F64 }
 
-// Whether the two pairs alternate, going around this center.
+// Whether the two pairs alternate around this center, clearly enough to be certified.
 fn Center.sees_alternating(self, outer: Pair, inner: Pair) -> Bool {
-  (p, q) = (@bearing(outer.p), @bearing(outer.q))
-  (r, s) = (@bearing(inner.p), @bearing(inner.q))
-  (low, high) = (min(p, q), max(p, q))
-  low < min(r, s) < high < max(r, s) or min(r, s) < low < max(r, s) < high
+  printed = @nearest_step() else return false
+  goes_around(printed, outer.p, inner.p, outer.q, inner.q)
+    or goes_around(printed, outer.p, inner.q, outer.q, inner.p)
 }
 
 type WorkingSet { points: List<Point> = [], outer: List<Pair> = [], inner: List<Pair> = [] }
