@@ -215,3 +215,10 @@ test "a part that's measured twice around is certified, wherever its angles star
   rows = List.filled_by(8, i => (start + 90.0 * F64(i), radii[i]))
   expect evaluate(polar(rows), 0.0001).certificate is not none
 }
+
+test "one slipped decimal point, or one dropout, doesn't stall the search" {
+  (wild, gap) = each((250.0, 49.998), (0.001, 24.9985))
+  found = evaluate(circle(25.0, 0.0, 0, 359) + polar([(33.0, wild)]), 0.0001)
+  expect printed(found, found.zone.gap()).is_near(gap, 0.0003)
+  expect found.certificate is not none
+}
