@@ -1,4 +1,4 @@
-import ./grid { Coordinate }
+import ./grid { Coordinate, Scale }
 
 // Returns each pair as the positions of its two points.
 fn pairs_of(circle: Circle, coordinates: [(Coordinate, Coordinate)]) -> List<(Int, Int)> {
@@ -22,4 +22,15 @@ test "in a row, only the ends can be outer, and only neighbors inner" {
   row: List<(Coordinate, Coordinate)> = [(0, 0), (3, 3), (1, 1)]
   expect pairs_of(:outer, row) == [(0, 1)]
   expect pairs_of(:inner, row) == [(0, 2), (1, 2)]
+}
+
+test "a perfect part's points have only a few pairs each, though they nearly share a circle" {
+  points = List.filled_by(120, i => Scale.fitting(25.0).point(3.0 * F64(i), 25.0))
+  expect pairs_of(each(:outer, :inner), points.map(point => (point.x, point.y))).size <= 4 * 120
+}
+
+test "rounding loses no pair of points that do share a circle" (size: u32) {
+  scale = 1 + 20_011 * Int(size) / 4
+  ring = [(65, 0), (63, 16), (33, 56), (-25, 60), (-52, 39), (-60, -25), (16, -63), (56, -33)]
+  expect pairs_of(each(:outer, :inner), ring.map(((x, y)) => (x * scale, y * scale))).size == 28
 }

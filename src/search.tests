@@ -181,6 +181,7 @@ type Shape =
   | round
   | short_arc  // whose best center may be far away
   | twins      // where each outer contact is almost straight behind an inner one
+  | wild       // a perfect circle but for one point, so that rings all around it nearly tie
 
 fn draw(shape: Shape, seed: Int) -> List<Point> {
   var rng = random.new(seed)
@@ -194,6 +195,7 @@ fn draw(shape: Shape, seed: Int) -> List<Point> {
       :lattice => points.push(at(F64(rng.between(-2, 2)), F64(rng.between(-2, 2))))
       :round => points.push(around(x, y, angle, 5.0 + depth))
       :short_arc => points.push(around(x, y, angle * gap.sqrt(), 5.0 + depth))
+      :wild => points.push(around(x, y, angle, if i == 0 { 7.0 * gap.pow(0.3) } else { 1.0 }))
       :twins => {
         points.push(around(x, y, angle, if i < 2 { 5.0 } else { 5.0 + depth }))
         if i < 2 {
@@ -253,4 +255,23 @@ test "if any thinnest ring can be certified, the one that's found can" (seed: u3
   })
 
   expect can_certify(best_center(points) else never, points) or not is_possible
+}
+
+// The test's time limit is part of what it checks.
+test "a round part with a few wild readings gets its thinnest ring, in seconds" (seed: u32) {
+  var rng = random.new(seed)
+  (count, noise) = (rng.between(200, 400), rng.choice([0.0, 1e-9, 1e-5]) else never)
+  var points = List.filled_by(count, i => {
+    around(0.0, 0.0, (360.0 * F64(i) / F64(count)).to_radians(), 1.0 + noise * F64(rng.below(3)))
+  })
+
+  for _ in 0..rng.between(1, 3) {
+    points.push(around(0.0, 0.0, rng.float() * 6.3, 10.0.powi(rng.between(-6, 1))))
+  }
+
+  center = best_center(points)
+  gap = center.map(found => plain_gap(points, F64(found.x), F64(found.y))) else band_width(points)
+  for start in [at(0.0, 0.0), points[0], points[count / 2], points[count]] {
+    expect gap <= downhill_gap(points, start) + 1500.0
+  }
 }

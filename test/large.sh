@@ -36,3 +36,17 @@ awk 'BEGIN {
   for (i = 0; i < 1000000; i++) printf "%.9f %.9f\n", 360 * rand(), 0.000001 + 25 * rand()
 }' > scattered
 check scattered 25.000001
+
+# One wild reading makes rings all around a part nearly tie, the more so the less noise it has.
+# This writes a reading of $1 after $2 good ones, which have up to $3 of noise.
+wild() {
+  awk -v wild="$1" -v count="$2" -v noise="$3" 'BEGIN {
+    srand(3)
+    for (i = 0; i < count; i++) printf "%.9f %.4f\n", 360 * i / count, 25 + noise * rand()
+    print 33, wild
+  }' > wild
+}
+wild 250 1440 0
+check wild 50
+wild 0.001 36000 0.002
+check wild 25.001
