@@ -25,8 +25,9 @@ fn Pair.narrow(edit self, circle: Circle, point: Point) -> Bool {
   t = F64(dot) / F64(cross)
   if side * cross > 0 { @high = min(@high, t) } else { @low = max(@low, t) }
 
-  // Keeping a pair too many only costs time, so one is kept if rounding leaves any doubt.
-  @low - @high <= 1e-12 * @high.abs()
+  // A pair is kept if the few roundings in each t leave any doubt. A wider margin would keep
+  // nearly every pair of points from a perfect circle.
+  @low - @high <= 8.0 * F64.epsilon() * @high.abs()
 }
 
 // Updates the circle's pairs for a point that isn't among the earlier ones.

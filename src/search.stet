@@ -10,6 +10,9 @@ import ./pairs { Pair, add_point }
 // Gaps that differ by no more than this many ticks are equal, as far as floats can tell.
 const slack = 10.0
 
+// A ring is dropped for good only by a margin that's far more than rounding could explain.
+const clear_margin = 10.0 * slack
+
 // The center (x / w, y / w), where w >= 0. When w is 0 it's infinitely far away, and its ring is a
 // straight band. A working set's best ring can be such a band even if the part is round.
 data Center { x: F64, y: F64, w: F64 }
@@ -56,19 +59,6 @@ fn Center.height(self, point: Point) -> F64 {
   (@w * (x * x + y * y) - 2.0 * (x * @x + y * @y)) / sum
 }
 
-// Returns the gap of the ring that holds the points, or none as soon as it reaches the limit.
-fn Center.gap_below(self, points: [Point], limit: F64) -> F64? {
-  var low = F64.infinity(), high = -F64.infinity()
-  for point in points {
-    height = @height(point)
-    low = min(low, height)
-    high = max(high, height)
-    if high - low >= limit { return none }
-  }
-
-  high - low
-}
-
 fn Center.nearest_step(self) -> Point? {
   if @w == 0.0 { return none }
   Point { x: try round_to_step(@x / @w), y: try round_to_step(@y / @w) }
@@ -80,8 +70,6 @@ fn round_to_step(ticks: F64) -> Coordinate? {
   steps * ticks_per_step
 }
 
-data Fit { center: Center, gap: F64 }
-
 // Whether the two pairs alternate around this center, clearly enough to be certified.
 fn Center.sees_alternating(self, outer: Pair, inner: Pair) -> Bool {
   printed = @nearest_step() else return false
@@ -89,46 +77,80 @@ fn Center.sees_alternating(self, outer: Pair, inner: Pair) -> Bool {
     or goes_around(printed, outer.p, inner.q, outer.q, inner.p)
 }
 
-type WorkingSet { points: List<Point> = [], outer: List<Pair> = [], inner: List<Pair> = [] }
+// The thinnest ring around a center that holds the working set.
+data Ring {
+  center: Center,
+  low: F64 = F64.infinity(),    // the nearest point's height
+  high: F64 = -F64.infinity(),  // the farthest point's
+  pairs_gap: F64,               // the gap between the pairs that chose this center
+  alternates: Bool = false,     // whether those pairs could certify it
+}
+
+fn Ring.gap(self) -> F64 { @high - @low }
+
+// Widens the ring to hold the points. Returns none once that takes a circle clear of its pair,
+// since the center then can't be the best, whatever other points join.
+fn Ring.holding(self, points: [Point]) -> Ring? {
+  var ring = self
+  for point in points {
+    height = @center.height(point)
+    ring.low = min(ring.low, height)
+    ring.high = max(ring.high, height)
+    if ring.gap() > @pairs_gap + clear_margin { return none }
+  }
+
+  ring
+}
+
+// Two radii at one angle can make the gap almost level over a whole region, where rounding would
+// pick the winner. So a ring that its pairs pin down, which can be certified, wins any tie.
+fn Ring.score(self) -> F64 {
+  is_pinned = @alternates and @gap() <= @pairs_gap + slack
+  if is_pinned { @gap() } else { @gap() + slack }
+}
+
+// `rings` has every ring that could be the best for the points. They're kept from one round to the
+// next, because one wild reading can make rings all around the part nearly tie, and then most of
+// the points have to join.
+type WorkingSet {
+  points: List<Point> = [],
+  outer: List<Pair> = [],
+  inner: List<Pair> = [],
+  rings: List<Ring> = [],
+}
 
 fn WorkingSet.add(edit self, point: Point) {
   if @points.has(point) { return }
   add_point(edit @outer, :outer, @points, point)
   add_point(edit @inner, :inner, @points, point)
   @points.push(point)
+  @rings = @rings.filter_map(ring => ring.holding([point]))
+
+  // Only a pair with the new point in it can make a new ring.
+  new_outer = @outer.filter(pair => pair.p == point)
+  for inner in @inner {
+    is_new = inner.p == point
+    for outer in if is_new { @outer[..] } else { new_outer[..] } {
+      @rings.push(ring_through(outer, inner, @points) else continue)
+    }
+
+    if is_new { @rings.push(band_along(inner, @points)) }
+  }
 }
 
-// Returns the best ring for two or more points. It has a pair of them on each circle, so its center
-// is where their bisectors cross. If it's a band, it has a pair on one edge, so its center is where
-// their bisector meets the horizon.
-//
-// Two radii at one angle can make the gap almost level over a whole region, where rounding would
-// pick the winner. So a ring that its pairs pin down, which can be certified, wins any tie.
-fn WorkingSet.best_fit(self) -> Fit {
-  var best: Fit? = none, best_score = F64.infinity()
-  for inner in @inner {
-    for outer in @outer {
-      center = bisector(inner).crossing(bisector(outer)) else continue
-      between_pairs = center.height(outer.p) - center.height(inner.p)
-      if between_pairs >= best_score { continue }
+// The best ring has a pair of points on each circle, so its center is where their bisectors cross.
+fn ring_through(outer: Pair, inner: Pair, points: [Point]) -> Ring? {
+  center = try bisector(inner).crossing(bisector(outer))
+  (low, high) = (center.height(inner.p), center.height(outer.p))
+  ring = try Ring { center, low, high, pairs_gap: high - low }.holding(points)
+  Ring { ..ring, alternates: center.sees_alternating(outer, inner) }
+}
 
-      gap = center.gap_below(@points, best_score) else continue
-      is_pinned = between_pairs >= gap - slack and center.sees_alternating(outer, inner)
-      score = if is_pinned { gap } else { gap + slack }
-      if score < best_score {
-        best = Fit { center, gap }
-        best_score = score
-      }
-    }
-  }
-
-  for pair in @inner {
-    center = bisector(pair).crossing(horizon) else panic("a bisector isn't the horizon")
-    best_score = center.gap_below(@points, best_score) else continue
-    best = Fit { center, gap: best_score }
-  }
-
-  best else panic("any points fit in a band")
+// The best band has a pair on one edge, so its center is where their bisector meets the horizon.
+// There's just one for each pair, so they're all kept.
+fn band_along(pair: Pair, points: [Point]) -> Ring {
+  center = bisector(pair).crossing(horizon) else panic("a bisector isn't the horizon")
+  Ring { center, pairs_gap: F64.infinity() }.holding(points) else panic("a band has no limit")
 }
 
 // Returns the center of the minimum zone, to the nearest step. Returns none if it's off the grid,
@@ -136,21 +158,23 @@ fn WorkingSet.best_fit(self) -> Fit {
 pub fn best_center(points: [Point]) -> Point? {
   require points.size > 0
 
-  claim if result is some(center) {
-    center.x % ticks_per_step == 0 and center.y % ticks_per_step == 0
+  claim if result is some(found) {
+    found.x % ticks_per_step == 0 and found.y % ticks_per_step == 0
   }
 
   var working = WorkingSet {}
-  var fit = Fit { center: Center { x: 0.0, y: 0.0, w: 1.0 }, gap: 0.0 }
+  var center = Center { x: 0.0, y: 0.0, w: 1.0 }, working_gap = 0.0
   loop {
-    nearest = points.min_by(point => fit.center.height(point)) else never
-    farthest = points.max_by(point => fit.center.height(point)) else never
-    gap = fit.center.height(farthest) - fit.center.height(nearest)
-    if gap <= fit.gap + slack { return fit.center.nearest_step() }
+    nearest = points.min_by(point => center.height(point)) else never
+    farthest = points.max_by(point => center.height(point)) else never
+    gap = center.height(farthest) - center.height(nearest)
+    if gap <= working_gap + slack { return center.nearest_step() }
 
     // At least one of these is new, or the gap would be the working set's own. So the loop ends.
     working.add(nearest)
     working.add(farthest)
-    fit = working.best_fit()
+    best = working.rings.min_by(ring => ring.score()) else panic("any points fit in a band")
+    center = best.center
+    working_gap = best.gap()
   }
 }
