@@ -50,6 +50,11 @@ test "a heading among the readings is refused, since it may start another part" 
   expect parse("0 25\nangle radius\n0 30") fails BadLine { line: 2, problem: :bad_angle }
 }
 
+test "a line that only looks like the heading isn't skipped" {
+  text = each("angle=45, radius=25.3", "angle,radius 45 25.3", "angle (gon),radius")
+  expect parse("{text}\n0 25") fails BadLine { line: 1, .. }
+}
+
 type Separator = Int where 0 <= it < 4
 
 test "every reading that's written is read back" (rows: List<(i32, u32, Separator)>) {
