@@ -105,9 +105,12 @@ pub spec fn accounts_for(readings: [Reading], lines: [List<u8>]) -> Bool {
     }
 }
 
+// Whatever passes for a heading, no number is skipped unless it's in a comment.
 spec fn is_skippable(line: [u8]) -> Bool {
   opaque
-  is_one_line(line) and (content_of(line).is_empty() or names_columns(line))
+  is_one_line(line)
+    and (content_of(line).is_empty() or names_columns(line))
+    and every byte in content_of(line) { not ('0' <= byte <= '9') }
 }
 
 spec fn is_one_line(line: [u8]) -> Bool {

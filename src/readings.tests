@@ -55,6 +55,17 @@ test "a line that only looks like the heading isn't skipped" {
   expect parse("{text}\n0 25") fails BadLine { line: 1, .. }
 }
 
+test "a heading is skipped only if it leaves the angles in degrees" {
+  (before, after) = each((" (", ")"), (" [", "]"), ("_", ""), ("/", ""), ("s in ", ""))
+  for unit in ["deg", "Degrees", "°"] {
+    expect parse("Angle{before}{unit}{after},Radius (µm)\n0 25").size == 1
+  }
+
+  for unit in ["rad", "radians", "gon", "grad", "mrad", "rev", "turns", "arcmin", "counts"] {
+    expect parse("Angle{before}{unit}{after},Radius (µm)\n0 25") fails BadLine { line: 1, .. }
+  }
+}
+
 type Separator = Int where 0 <= it < 4
 
 test "every reading that's written is read back" (rows: List<(i32, u32, Separator)>) {
