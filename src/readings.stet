@@ -7,6 +7,7 @@ pub data Reading { line: Int, angle: Degrees, radius: Radius }
 pub table Problem | message: LogLine {
   stray_break     | "there's a line break inside it, such as a lone carriage return. End lines with LF or CR LF"
   not_two_fields  | "expected an angle and a radius, separated by spaces or one comma"
+  bad_heading     | "a heading can't have a digit in it, or give the angle in any unit but degrees"
   bad_angle       | "the angle isn't a finite number"
   bad_radius      | "the radius isn't a finite number above zero"
 }
@@ -46,7 +47,13 @@ fn parse_line(text: [u8], line: Int, may_be_heading: Bool) -> Reading? {
   if content.is_empty() { return none }
 
   [first, second] = fields(content) else fail BadLine { line, problem: :not_two_fields }
-  if may_be_heading and is_heading(first, second) { return none }
+  if may_be_heading and is_heading(first, second) {
+    if content.any(byte => byte.is_digit()) or not means_degrees(first) {
+      fail BadLine { line, problem: :bad_heading }
+    }
+
+    return none
+  }
 
   angle = parse_angle(first) else fail BadLine { line, problem: :bad_angle }
   radius = parse_radius(second) else fail BadLine { line, problem: :bad_radius }
@@ -85,6 +92,14 @@ fn fields(content: [u8]) -> List<[u8]> {
 // reading, or columns in the wrong order.
 fn is_heading(first: [u8], second: [u8]) -> Bool {
   first.lower_ascii().starts_with("angle") and second.lower_ascii().starts_with("radius")
+}
+
+// Whether the angles' heading says "deg", or has no other word, as with "angle" or "Angles (°)".
+fn means_degrees(heading: [u8]) -> Bool {
+  lower = heading.lower_ascii()
+  letters = lower.filter(byte => byte.is_letter())
+  lower.contains("deg")
+    or ["angle", "angles", "anglein", "anglesin"].any(word => letters == word.bytes)
 }
 
 // The rest of this file says what a file means, for the claims. It shares no code with the parser.

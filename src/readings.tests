@@ -52,7 +52,7 @@ test "a heading among the readings is refused, since it may start another part" 
 
 test "a line that only looks like the heading isn't skipped" {
   text = each("angle=45, radius=25.3", "angle,radius 45 25.3", "angle (gon),radius")
-  expect parse("{text}\n0 25") fails BadLine { line: 1, .. }
+  expect parse("{text}\n0 25") fails BadLine { line: 1, problem: :bad_heading }
 }
 
 test "a heading is skipped only if it leaves the angles in degrees" {
