@@ -26,7 +26,7 @@ line  angle   radius       distance
   13    300  12.5381  12.4970351340
 ```
 
-Each line of the file (`-` for standard input) has an angle in degrees and a radius, separated by spaces or a comma. Blank lines, `#` comments and a heading such as `angle,radius` are skipped. The radii may be in any unit, which the tolerance and the results share.
+Each line of the file (`-` for standard input) has an angle in degrees and a radius, separated by spaces or a comma. Blank lines, `#` comments and a heading such as `angle,radius` are skipped, but a heading with a digit or another unit of angle is refused. The radii may be in any unit, which the tolerance and the results share.
 
 The center is given from the measuring origin, with x toward 0° and y toward 90°. A contact is a point that's within the tolerance of a printed circle, and its `distance` is from the printed center. Lengths are printed to the 12th significant digit of the largest radius. Both circles are rounded away from the points, so even a perfect part shows a gap of 2 in the last digit.
 
@@ -39,17 +39,17 @@ The center is given from the measuring origin, with x toward 0° and y toward 90
 | 4 | The report couldn't be written |
 
 ## Methods
-**The search** uses true distances, and covers the whole plane, so it can't stop at a center that's only locally best. It solves a small working set of points completely, by trying each center that's equally far from two outer points and from two inner ones. No ring around all the points can be thinner than that one, so if it holds them all, it's the answer. Otherwise the nearest and farthest points join the set, and it tries again. A million points from a round part take a second or two.
+**The search** uses true distances, and covers the whole plane, so it can't stop at a center that's only locally best. It solves a small working set of points completely, by trying each center that's equally far from two outer points and from two inner ones. No ring around all the points can be thinner than that one, so if it holds them all, it's the answer. Otherwise the nearest and farthest points join the set, and it tries again. A million points from a round part take a second or two. One wild reading, such as a slipped decimal point, makes rings all around the part nearly tie, and the time can then grow with the square of the count. If the other radii are all equal, 360 points take 0.1 s and 3,600 take 15 s. With ordinary noise, 36,000 take a second or so, and a million half a minute.
 
 **The certificate** comes from a separate check, which sees only the points, the printed zone and the tolerance, and uses exact arithmetic. Two contacts count as one direction if rounding could have parted them.
 
-**Coverage** is measured by the *swing*: how far the center could move, as a multiple of a radial measuring error, with that error hiding the move. It's 2 divided by the narrowest width of the measured directions, drawn as points on a circle of radius 1. A full circle has a swing of 1, a half 2, a third 4 and a quarter 6.8. Anything above 5 is refused, such as a single arc of 106° or less, or two small clusters on opposite sides. The test is applied to the angles in the file, and again to the directions from the center that was found, whose swing is the one in the report.
+**Coverage** is measured by the *swing*: how far the center could move, as a multiple of a radial measuring error, with that error hiding the move. It's 2 divided by the narrowest width of the measured directions, drawn as points on a circle of radius 1. A full circle has a swing of 1, a half 2, a third 4 and a quarter 6.8. Anything above 5 is refused, such as a single arc of 106° or less, or two small clusters on opposite sides. The test is applied to the angles in the file, and again to the directions from the center that was found, whose swing is the one in the report. The swing judges the directions alone, as if the part were perfect. On a real part the center can move further, mostly where an outer and an inner contact lie close together.
 
 ## What's proved and what's tested
 The readings are first rounded to a grid, whose *ticks* are 1,000 times finer than the last printed digit. The proofs about distances and directions are about the points on that grid. None of them rules out a crash, or a search that doesn't end.
 
 ### Proved
-**The file.** If it's accepted, each line is a reading, a heading, a comment or a blank, and has no stray line break inside it. The readings are exactly those lines' numbers, as floats, in order and with the right line numbers. A line that's called bad is never a valid reading, comment or blank.
+**The file.** If it's accepted, each line is a reading, a heading, a comment or a blank, and has no stray line break inside it. No digit is skipped unless it's in a comment. The readings are exactly those lines' numbers, as floats, in order and with the right line numbers. A line that's called bad is never a valid reading, comment or blank.
 
 **The result.** Whenever there is one:
 - Its points are the readings, put on the grid one for one, and its tolerance is yours, in whole ticks.
@@ -61,12 +61,12 @@ The readings are first rounded to a grid, whose *ticks* are 1,000 times finer th
 
 **A refusal** happens only for its stated reason: fewer than 4 readings, a swing that isn't at most 5, or a search that found no center on the grid. It exits with 3, and no zone is printed.
 
-**The command** evaluates all the readings that it read, with the tolerance that you gave, and writes no report but that one's. Apart from `--help`, it exits with 0 only if there's a certificate and the report was written.
+**The command** evaluates all the readings that it read, with the tolerance that you gave, and writes no report but that one's. Once its command line is accepted, it exits with 0 only if there's a certificate and the report was written.
 
 ### Only tested
-- **That no other center gives a thinner zone,** beyond about 4 in the last digit, and that the search finds no center only when the best one is off the grid. On up to 10 points, it's compared with trying every candidate center, in integers of any size. It's also compared with a downhill search, and with planted answers on up to about 100 points.
+- **That no other center gives a thinner zone,** beyond about 4 in the last digit, and that the search finds no center only when the best one is off the grid. On up to 10 points, it's compared with trying every candidate center, in integers of any size. It's also compared with a downhill search, on up to 400 points with wild readings among them, and with planted answers on up to about 100.
 - **That the grid is true to the readings.** A point is within 3 ticks of a 30-digit calculation, in x and y, and the zone leaves it 100. A tolerance reaches exactly as far as it should, in any unit.
-- **Working out the swing.** It's compared with trying every direction, and so is the choice between a zone and a refusal. Small errors are added to accepted readings, to see that the center stays put.
-- **That a certificate is found whenever there is one** whose directions are clearly apart.
+- **Working out the swing.** It's compared with trying every direction, and so is the choice between a zone and a refusal. Small errors are added to a perfect part's readings, to see that the center stays put.
+- **That a certificate is found whenever there is one** whose directions are clearly apart, and that of centers that tie, the search picks one that has it.
 - **The report's text,** and the wording of the messages. The printed zone, contacts and certificate are read back and checked against generated files, and the zone against a million points too.
-- **The rest of the command:** that it opens the file that you named, takes a heading only before the readings, and gives the other exit codes.
+- **The rest of the command:** that it opens the file that you named, takes a heading only before the readings and only for degrees, and gives the other exit codes, such as 2 for a wrong command line.

@@ -51,7 +51,8 @@ pub fn Coverage.around(center: Point, points: [Point]) -> Coverage {
   )
 }
 
-// How many times its own size an error can move the center. It's infinite if the width is 0.
+// How many times its own size an error can move a perfect part's center. It's infinite if the width
+// is 0.
 pub fn Coverage.swing(self) -> F64 { 2.0 / @width }
 
 pub fn Coverage.is_adequate(self) -> Bool { @swing() <= max_swing }
