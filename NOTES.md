@@ -3,7 +3,7 @@
 ## Open questions about the spec
 - **How little coverage is too little?** The spec leaves it to the builder. We refuse when a measuring error could pass for a shift of the center more than 5 times as large, which rules out a single arc of under about 106°. Does that suit the parts that are inspected?
 - **May a point that touches both circles help to certify?** We say yes, as either kind of contact but only once. Otherwise a perfect part could never be certified. So a tolerance as wide as the gap makes certifying easy, though it can't change the zone.
-- **Do an outer and an inner contact in exactly the same direction alternate?** We say no, and nor do two whose directions are so close that rounding could have parted them (a few trillionths of a degree, on a round part). So when repeated readings at one angle make up the whole gap, and it's below about a millionth of the radius, a true minimum zone can be reported as not certified. On made-up parts measured at both 0° and 360°, that was none of 2,500 read to 0.001, and 1 in 5 read to 0.000001. The alternative is to let such a pair count.
+- **Do an outer and an inner contact in exactly the same direction alternate?** We say no, and nor do two whose directions are so close that rounding could have parted them (a few trillionths of a degree, on a round part). So when repeated readings at one angle make up the whole gap, a true minimum zone can be reported as not certified, mostly where the gap is below a millionth of the radius. On made-up parts measured at both 0° and 360°, that was none of 2,500 read to 0.001, and 1 in 5 read to 0.000001. The alternative is to let such a pair count.
 - **Should a center that isn't steady be refused, even if the angles are well spread?** We refuse only for coverage. With `0 25`, `90 25`, `180 25`, `270 25` and `360 25.002`, adding 0.000001 at 90° rather than at 270° moves the center by 0.002. The gap stays the same, and both are certified with a swing of 1.42.
 - **Should a wild reading be pointed out?** We measure it like any other. Among 360 readings of 25, one of 250 gives a certified gap of 50. One of 2500 is refused as poor coverage, with advice to measure at more angles, which won't help.
 - **Should a part that's measured at only three angles be refused?** We ask for 4 readings, and count repeats. So `0 25`, `120 25`, `240 25` and `360 25.001` are certified, though they say nothing of the part's form.
