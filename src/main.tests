@@ -191,3 +191,50 @@ test "the report is true of the file, line by line" (seed: u32) with scenarios {
     expect degrees.is_near(360.0, 1e-9)
   })
 }
+
+test "a part that's measured at only three angles gets no zone" with scenarios {
+  (input, count) = each(
+    ("0 25\n120 25\n240 25\n360 25.001\n", 3),
+    ("0.1 25\n120 25.01\n240 25.3\n-359.9 25.001\n480 25.01\n", 3),
+    ("0 5\n180 5\n360 5\n540 5\n", 2),
+    ("# nothing\n", 0),
+  )
+  with_tool(() => {
+    expect run_command("- -t 0.0001", input: input) == too_few_angles(count)
+  })
+}
+
+fn too_few_angles(count: Int) -> CommandResult {
+  refused([
+    "it takes at least 4 different angles to show any error of form, and the file has {count}.",
+    "Measure at more angles, spread around the part.",
+  ])
+}
+
+test "with four different angles, a repeat still counts as a point" with scenarios {
+  expected = """
+    center x       0.0000000000
+    center y       0.0000000000
+    outer radius  25.0020000001
+    inner radius  24.9999999999
+    gap            0.0020000002
+
+    5 points, with a swing of 1.42 (at most 5 is accepted)
+    certified by lines 1 (outer), 2 (inner), 3 (outer) and 4 (inner)
+
+    2 outer contacts
+    line  angle  radius       distance
+       1      0  25.002  25.0020000000
+       3    180  25.002  25.0020000000
+
+    2 inner contacts
+    line  angle  radius       distance
+       2     90      25  25.0000000000
+       4    270      25  25.0000000000
+
+    """
+  with_tool(() => {
+    expect run_command("- -t 0.0001", input: "0 25.002\n90 25\n180 25.002\n270 25\n360 25.001\n")
+      == CommandResult { stdout: expected }
+  })
+}
