@@ -1,4 +1,5 @@
 // These tests run the real main on a simulated machine.
+import big { Integer }
 import random
 import server/scenarios { CommandResult, run_command, start_command }
 
@@ -236,5 +237,55 @@ test "with four different angles, a repeat still counts as a point" with scenari
   with_tool(() => {
     expect run_command("- -t 0.0001", input: "0 25.002\n90 25\n180 25.002\n270 25\n360 25.001\n")
       == CommandResult { stdout: expected }
+  })
+}
+
+// Writes `units` times 10^-places in one of the ways that a person or a program might.
+fn spelled(units: Integer, places: Int, edit rng: random.Rng) -> Text {
+  sign = if units.negative { "-" } else { rng.choice(["", "+"]) else never }
+  padding = rng.below(3)
+  digits = units.abs().decimal().pad_start(places + rng.below(3), '0') + "0".repeat(padding)
+  plain_point = digits.size - places - padding
+  point = if rng.below(2) == 0 { plain_point } else { rng.between(0, digits.size) }
+  fraction = if point < digits.size or rng.below(2) == 0 { ".{digits[point..]}" } else { "" }
+  exponent = if point == plain_point {
+    ""
+  } else {
+    "{rng.choice(["e", "E"]) else never}{plain_point - point}"
+  }
+
+  "{sign}{digits[..point]}{fraction}{exponent}"
+}
+
+// The angles are whole numbers of a unit that may be far finer than a float can hold. Some are
+// mirror images, and some are just one unit apart.
+test "angles are the same if and only if whole turns part them" (seed: u32) with scenarios {
+  var rng = random.new(seed)
+  places = rng.choice([0, 1, 3, 13, 17, 40, 400]) else never
+  degree = Integer.from_int(10).pow(places)
+  turn = degree.mul_int(360)
+  angles = List.filled_by(rng.between(1, 5), _ => {
+    whole = degree.mul_int(rng.choice([0, 1, 100, 120, 180]) else never)
+    fraction = degree.div_rounded(Integer.from_int(rng.choice([1, 7, 10]) else never), :floor)
+    whole.add(fraction else never).sub(degree).add_int(rng.below(2)).mul_int(rng.below(2) * 2 - 1)
+  })
+
+  var file = "", different = List<Integer>()
+  for _ in 0..rng.between(1, 12) {
+    angle = rng.choice(angles) else never
+    turns = rng.choice([0, 0, 1, -1, rng.between(-27, 27)]) else never
+    file.add("{spelled(angle.add(turn.mul_int(turns)), places, edit rng)} 25.00{rng.below(3)}\n")
+    different.push_unique((angle.div_rem_floor(turn) else never).remainder)
+  }
+
+  with_tool(() => {
+    result = run_command("- -t 0.0001", input: file)
+    if different.size < 4 {
+      expect result == too_few_angles(different.size)
+    } else {
+      expect not result.stdout.is_empty()
+        or result.stderr.contains("cover too little")
+        or result.stderr.contains("straight band")
+    }
   })
 }
