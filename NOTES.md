@@ -6,7 +6,6 @@
 - **Do an outer and an inner contact in exactly the same direction alternate?** We say no, and nor do two whose directions are so close that rounding could have parted them (a few trillionths of a degree, on a round part). So when repeated readings at one angle make up the whole gap, a true minimum zone can be reported as not certified, mostly where the gap is below a millionth of the radius. On made-up parts measured at both 0° and 360°, that was none of 2,500 read to 0.001, and 1 in 5 read to 0.000001. The alternative is to let such a pair count.
 - **Should a center that isn't steady be refused, even if the angles are well spread?** We refuse only for coverage. With `0 25`, `90 25`, `180 25`, `270 25` and `360 25.002`, adding 0.000001 at 90° rather than at 270° moves the center by 0.002. The gap stays the same, and both are certified with a swing of 1.42.
 - **Should a wild reading be pointed out?** We measure it like any other. Among 360 readings of 25, one of 250 gives a certified gap of 50. One of 2500 is refused as poor coverage, with advice to measure at more angles, which won't help.
-- **Should a part that's measured at only three angles be refused?** We ask for 4 readings, and count repeats. So `0 25`, `120 25`, `240 25` and `360 25.001` are certified, though they say nothing of the part's form.
 - **Should a number be refused if it can't be read exactly?** We round it, since programs often write 17 digits or more. That can break rules 1 and 6, but only for an angle with over 15 digits that's also beyond about 30,000°, or a radius below 1e-307.
 
 ## Rules that must always hold
@@ -16,6 +15,7 @@
 4. A result is called certified only if four contacts, in four different directions, alternate between the outer and inner circles going around the part.
 5. If my points cover too little of the circle to fix its center, I get a refusal that says why, and no zone.
 6. No line of my file is silently dropped or misread.
+7. I never get a zone from fewer than 4 different angles.
 
 ## Other rules
 - The tolerance is required and must be above zero, since no default suits every unit. It never changes the zone.

@@ -35,13 +35,15 @@ The center is given from the measuring origin, with x toward 0° and y toward 90
 | 0 | Certified: four contacts alternate between the outer and inner circles, going around the center |
 | 1 | The zone is printed, but there are no four such contacts |
 | 2 | The command line or the file is wrong |
-| 3 | Refused, with the reason: there are fewer than 4 points, or they're too poorly spread |
+| 3 | Refused, with the reason: there are fewer than 4 different angles, or the points are too poorly spread |
 | 4 | The report couldn't be written |
 
 ## Methods
 **The search** uses true distances, and covers the whole plane, so it can't stop at a center that's only locally best. It solves a small working set of points completely, by trying each center that's equally far from two outer points and from two inner ones. No ring around all the points can be thinner than that one, so if it holds them all, it's the answer. Otherwise the nearest and farthest points join the set, and it tries again. A million points from a round part take a second or two. One wild reading, such as a slipped decimal point, makes rings all around the part nearly tie, and the time can then grow with the square of the count. If the other radii are all equal, 360 points take 0.1 s and 3,600 take 15 s. With ordinary noise, 36,000 take a second or so, and a million half a minute.
 
 **The certificate** comes from a separate check, which sees only the points, the printed zone and the tolerance, and uses exact arithmetic. Two contacts count as one direction if rounding could have parted them.
+
+**Four different angles** are needed, since some circle passes through any three points. Angles that differ by whole turns, such as 0.1, 360.1 and -359.9, are the same angle. Any other two differ, however close they are, going by all the digits that you wrote. So this rule has a limit: 0, 120, 240 and 0.001 pass it, though they say hardly more of the part's form than three angles would. Once there are four, every repeat counts as a point.
 
 **Coverage** is measured by the *swing*: how far the center could move, as a multiple of a radial measuring error, with that error hiding the move. It's 2 divided by the narrowest width of the measured directions, drawn as points on a circle of radius 1. A full circle has a swing of 1, a half 2, a third 4 and a quarter 6.8. Anything above 5 is refused, such as a single arc of 106° or less, or two small clusters on opposite sides. The test is applied to the angles in the file, and again to the directions from the center that was found, whose swing is the one in the report. The swing judges the directions alone, as if the part were perfect. On a real part the center can move further, mostly where an outer and an inner contact lie close together.
 
@@ -57,15 +59,16 @@ The readings are first rounded to a grid, whose *ticks* are 1,000 times finer th
 - The center is the one that the search found, and each circle is within 1.1 in the last digit of some point. The center and the radii need no more rounding to be printed.
 - Each circle's contacts are exactly the points that are within the tolerance of it.
 - A certificate's four contacts lie in four different directions, and alternate between the circles going around the center. They still would if each were moved by 3 ticks in x and y. Their order is checked on every run, and it's that check which is proved.
-- There are at least 4 readings, and the swing that was worked out is at most 5, both for the file's angles and as seen from the center.
+- The readings have at least 4 different angles, and the swing that was worked out is at most 5, both for the file's angles and as seen from the center.
 
-**A refusal** happens only for its stated reason: fewer than 4 readings, a swing that isn't at most 5, or a search that found no center on the grid. It exits with 3, and no zone is printed.
+**A refusal** happens only for its stated reason: fewer than 4 different angles, a swing that isn't at most 5, or a search that found no center on the grid. The first of those comes before the others, and has the right count. A refusal exits with 3, and no zone is printed.
 
 **The command** evaluates all the readings that it read, with the tolerance that you gave, and writes no report but that one's. Once its command line is accepted, it exits with 0 only if there's a certificate and the report was written.
 
 ### Only tested
 - **That no other center gives a thinner zone,** beyond about 4 in the last digit, and that the search finds no center only when the best one is off the grid. On up to 10 points, it's compared with trying every candidate center, in integers of any size. It's also compared with a downhill search, on up to 400 points with wild readings among them, and with planted answers on up to about 100.
 - **That the grid is true to the readings.** A point is within 3 ticks of a 30-digit calculation, in x and y, and the zone leaves it 100. A tolerance reaches exactly as far as it should, in any unit.
+- **Whether two angles are the same.** It's compared with whole numbers of any size, on angles of up to 400 decimal places.
 - **Working out the swing.** It's compared with trying every direction, and so is the choice between a zone and a refusal. Small errors are added to a perfect part's readings, to see that the center stays put.
 - **That a certificate is found whenever there is one** whose directions are clearly apart, and that of centers that tie, the search picks one that has it.
 - **The report's text,** and the wording of the messages. The printed zone, contacts and certificate are read back and checked against generated files, and the zone against a million points too.

@@ -2,14 +2,18 @@
 import ./certificate { Certificate, certifies, certify }
 import ./coverage { Coverage }
 import ./grid { Length, Point, Scale, max_coordinate }
+import ./numerals { Direction }
 import ./readings { Reading }
 import ./search
 import ./zone { Circle, Zone, holds, is_near, lists_contacts }
 
 pub type Tolerance = F64 where it.is_finite() and it > 0.0, "must be a number above zero"
 
+// Some circle passes through any three points.
+pub const min_angles = 4
+
 pub type Refusal =
-  | too_few_points(Int)
+  | too_few_angles(Int)
   | narrow_angles(Coverage)  // as seen from the measuring origin
   | narrow_arc(Coverage)     // as seen from the best center
   | nearly_straight
@@ -76,6 +80,9 @@ pub fn evaluate(readings: [Reading], tolerance: Tolerance) -> Evaluation {
     certifies(found, result.zone, result.points, result.tolerance)
   }
 
+  // There's no result from fewer than 4 different angles. Telling two apart is only tested.
+  claim if succeeds { different_angles(readings).size >= 4 }
+
   // There's no result unless the swing is at most 5, both for the angles in the file and as seen
   // from the center. Working out a swing is only tested.
   claim if succeeds {
@@ -86,7 +93,8 @@ pub fn evaluate(readings: [Reading], tolerance: Tolerance) -> Evaluation {
   }
 
   // Readings are refused only for a reason that's true of them.
-  claim if fails :too_few_points(count) { count == readings.size and count < 4 }
+  claim if fails :too_few_angles(count) { count == different_angles(readings).size and count < 4 }
+  claim if different_angles(readings).size < 4 { fails :too_few_angles(_) }
   claim if fails :narrow_angles(seen) {
     identical(seen, Coverage.of_angles(readings.map(reading => reading.angle)))
       and not (seen.swing() <= 5.0)
@@ -99,7 +107,9 @@ pub fn evaluate(readings: [Reading], tolerance: Tolerance) -> Evaluation {
       and not (seen.swing() <= 5.0)
   }
 
-  if readings.size < 4 { fail Refusal.too_few_points(readings.size) }
+  angles = different_angles(readings).size
+  if angles < min_angles { fail Refusal.too_few_angles(angles) }
+
   measured = Coverage.of_angles(readings.map(reading => reading.angle))
   if not measured.is_adequate() { fail Refusal.narrow_angles(measured) }
 
@@ -123,6 +133,31 @@ pub fn evaluate(readings: [Reading], tolerance: Tolerance) -> Evaluation {
     inner_contacts: zone.contacts(:inner, points, reach),
     certificate: certify(zone, points, reach),
   }
+}
+
+// Returns the readings' directions, each once. It stops once there are enough, since exact
+// directions are slow to work out.
+fn different_angles(readings: [Reading]) -> List<Direction> {
+  claim result.size <= readings.size
+  claim every i in 0..result.size {
+    every k in 0..i { result[k] != result[i] }
+  }
+
+  claim every listed in result {
+    any reading in readings { Direction(reading.written_angle) == listed }
+  }
+
+  claim if result.size < 4 {
+    every reading in readings { result.has(Direction(reading.written_angle)) }
+  }
+
+  var found = List<Direction>()
+  for reading in readings {
+    found.push_unique(Direction(reading.written_angle))
+    if found.size == min_angles { break }
+  }
+
+  found
 }
 
 // Puts the readings on the grid that fits the largest radius.

@@ -1,7 +1,10 @@
 import random
 
 fn polar(rows: [(F64, F64)]) -> List<Reading> {
-  List.filled_by(rows.size, i => Reading { line: i + 1, angle: rows[i].0, radius: rows[i].1 })
+  List.filled_by(rows.size, i => {
+    (angle, radius) = rows[i]
+    Reading { line: i + 1, angle, radius, written_angle: "{angle}".into_bytes() }
+  })
 }
 
 // Returns what a gauge reads of a circle whose center is `offset` along the x axis.
@@ -41,10 +44,9 @@ test "whole turns don't change the zone, or the coverage" {
   expect evaluate(polar(turned), 1e-9).zone == evaluate(polar(rows), 1e-9).zone
 
   // These are all 280°, though their floats aren't.
-  expect evaluate(
-    polar([1e23, 1e24, 1e25, 1e26, 1e27].map(angle => (angle, 1.0))),
-    0.1,
-  ) fails :narrow_angles(_)
+  same = polar([1e23, 1e24, 1e25, 1e26, 1e27].map(angle => (angle, 1.0)))
+  expect evaluate(same, 0.1) fails :too_few_angles(1)
+  expect evaluate(same + circle(1.0, 0.0, 281, 283), 0.1) fails :narrow_angles(_)
 }
 
 test "a tolerance may be larger than the part, or finer than the last digit" {
@@ -77,8 +79,8 @@ test "the tolerance reaches exactly as far as the user said, in any unit" (depth
 }
 
 test "poorly spread readings are refused" {
-  expect evaluate([], 0.1) fails :too_few_points(0)
-  expect evaluate(polar([(0.0, 1.0), (120.0, 1.0), (240.0, 1.0)]), 0.1) fails :too_few_points(3)
+  expect evaluate([], 0.1) fails :too_few_angles(0)
+  expect evaluate(polar([(0.0, 1.0), (120.0, 1.0), (240.0, 1.0)]), 0.1) fails :too_few_angles(3)
   expect evaluate(circle(25.0, 0.0, -45, 45), 0.1) fails :narrow_angles(_)
   expect evaluate(circle(25.0, 0.0, -60, 60), 0.1).certificate is not none
 }
@@ -119,7 +121,9 @@ test "there's a zone if and only if no error can swing the center over 5 times a
     (readings[i].radius * angles[i].sin()).atan2(readings[i].radius * angles[i].cos() - offset)
   })
 
-  if 2.0 / least_spread(angles) > 5.0 {
+  if Set.of(readings.map(reading => reading.angle.floor_mod(360.0).bits())).size < 4 {
+    expect evaluate(readings, 0.001) fails :too_few_angles(_)
+  } else if 2.0 / least_spread(angles) > 5.0 {
     expect evaluate(readings, 0.001) fails :narrow_angles(_)
   } else if 2.0 / least_spread(bearings) > 5.0 {
     expect evaluate(readings, 0.001) fails :narrow_arc(_)
@@ -206,7 +210,12 @@ test "a minimum zone whose contacts lie in only three directions isn't certified
 test "a direction that's measured twice counts once, however it's written" {
   (first, again) = each((2.4, 722.4), (2.4, -357.6), (0.1, 360.1), (359.9, -0.1), (0.7, -359.3))
   rows = [first, first + 120.0, first + 240.0, again].map(angle => (angle, 9.4))
-  expect evaluate(polar(rows), 1e-8).certificate is none
+  expect evaluate(polar(rows), 1e-8) fails :too_few_angles(3)
+
+  // Nor would the certificate take the repeat for a fourth contact.
+  (scale, points) = place(polar(rows))
+  zone = Zone.around(search.best_center(points) else never, points)
+  expect certify(zone, points, scale.ticks(1e-8).to_int() else never) is none
 }
 
 test "a part that's measured twice around is certified, wherever its angles start" {

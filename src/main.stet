@@ -7,7 +7,7 @@ import ./report
 
 // Finds the thinnest ring that holds a part's measured points. Each line of FILE has an angle in
 // degrees and a radius. Exits with 0 if the result is certified, 1 if it isn't, 2 for bad input,
-// 3 if the points are too poorly spread, and 4 if the report can't be written.
+// 3 if the angles are too few or too poorly spread, and 4 if the report can't be written.
 data Options {
   file: cli.FileOrDash,  // the measurements, or - for standard input
   tolerance: Tolerance,  // how near a circle a contact is, in the radii's unit

@@ -56,7 +56,7 @@ test "a result without four alternating contacts is printed, but not certified" 
   verdict =
     "\nnot certified: no four contacts in different directions alternate between the circles\n"
   with_tool(() => {
-    three = run_command("- -t 0.1", input: "0 5\n120 5\n240 5\n360 5\n")
+    three = run_command("- -t 0.1", input: "0 5\n120 5\n240 5\n360.0000000000001 5\n")
     expect three.exit_code == 1 and three.stdout.contains("{verdict}\n4 outer contacts")
 
     fine = run_command("oval -t 1e-15")
@@ -68,22 +68,19 @@ test "a result without four alternating contacts is printed, but not certified" 
 test "each refusal says why, and prints no zone" with scenarios {
   advice = "Measure at more angles, spread around the part."
   with_tool(() => {
-    expect run_command("- -t 1", input: "0 5\n120 5\n240 5\n") == refused([
-      "it takes at least 4 points to show any error of form, and the file has 3.",
-      advice,
-    ])
+    expect run_command("- -t 1", input: "0 5\n120 5\n240 5\n") == too_few_angles(3)
     expect run_command("- -t 1", input: "0 5\n30 5\n45 5\n90 5\n") == refused([
       "the angles cover too little of the circle.",
       "The widest unmeasured stretch is 270.0 degrees.",
       "A measuring error could swing the center by 6.83 times its own size, and at most 5 is accepted.",
       "{advice} Angles are read as degrees.",
     ])
-    expect run_command("- -t 1", input: "0 5\n180 5\n360 5\n540 5\n").stderr
+    expect run_command("- -t 1", input: "0 5\n180 5\n360.00001 5\n540.00001 5\n").stderr
       .contains("over a million times")
     expect run_command("- -t 1", input: "-60 1.9\n-20 1.06\n20 1.06\n60 1.9\n").stderr.starts_with(
       "roundness: refused: seen from the best center, the points cover too little of the circle.\n"
     )
-    expect run_command("- -t 1", input: "-60 2\n0 1\n0 1\n60 2\n") == refused([
+    expect run_command("- -t 1", input: "-60 2\n0 1\n45 1.4142135623730951\n60 2\n") == refused([
       "the points lie almost in a straight band, so a tiny error could move the center without limit.",
       advice,
     ])

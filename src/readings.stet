@@ -2,7 +2,13 @@
 
 pub type Degrees = F64 where it.is_finite()
 pub type Radius = F64 where it.is_finite() and it > 0.0
-pub data Reading { line: Int, angle: Degrees, radius: Radius }
+
+pub data Reading {
+  line: Int,
+  angle: Degrees,
+  radius: Radius,
+  written_angle: List<u8>,  // Rounding could join two angles, or part two that are a turn apart.
+}
 
 pub table Problem | message: LogLine {
   stray_break     | "there's a line break inside it, such as a lone carriage return. End lines with LF or CR LF"
@@ -57,7 +63,7 @@ fn parse_line(text: [u8], line: Int, may_be_heading: Bool) -> Reading? {
 
   angle = parse_angle(first) else fail BadLine { line, problem: :bad_angle }
   radius = parse_radius(second) else fail BadLine { line, problem: :bad_radius }
-  Reading { line, angle, radius }
+  Reading { line, angle, radius, written_angle: first }
 }
 
 const ascii_breaks = ascii_set("\r\u{b}\u{c}")
@@ -152,6 +158,7 @@ spec fn spells(line: [u8], reading: Reading) -> Bool {
   opaque
   is_one_line(line)
     and split_fields(content_of(line)) is [first, second]
+    and first == reading.written_angle
     and first.to_float() == reading.angle
     and second.to_float() == reading.radius
 }

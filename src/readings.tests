@@ -1,11 +1,15 @@
+fn reading(line: Int, written_angle: Str, angle: F64, radius: F64) -> Reading {
+  Reading { line, angle, radius, written_angle: written_angle.bytes }
+}
+
 test "reads spaces, tabs, commas, comments and a spreadsheet's export" {
   expect parse(
     "\u{feff}Angle (deg),Radius (mm)\r\n0,25\r\n\n# shaft 7\n -90.5\t2.5e1 # again\n+400 , .5"
   )
     == [
-      Reading { line: 2, angle: 0.0, radius: 25.0 },
-      Reading { line: 5, angle: -90.5, radius: 25.0 },
-      Reading { line: 6, angle: 400.0, radius: 0.5 },
+      reading(2, "0", 0.0, 25.0),
+      reading(5, "-90.5", -90.5, 25.0),
+      reading(6, "+400", 400.0, 0.5),
     ]
   expect parse("").is_empty()
 }
@@ -33,7 +37,7 @@ test "a stray line break can't hide a reading, or join two lines into one" {
 test "a carriage return at either end of a line is harmless, and so is a comment in any language" {
   ending = each("\r\n", "\r\r\n", "\n\r", "\n\u{c}")
   expect parse("0 1 # Å, 20 °C…{ending}45 2 # b\r")
-    == [Reading { line: 1, angle: 0.0, radius: 1.0 }, Reading { line: 2, angle: 45.0, radius: 2.0 }]
+    == [reading(1, "0", 0.0, 1.0), reading(2, "45", 45.0, 2.0)]
 }
 
 test "an angle is a finite number" {
@@ -72,14 +76,9 @@ test "every reading that's written is read back" (rows: List<(i32, u32, Separato
   separators = [" ", "\t", ",", " , "]
   var text = "", expected = List<Reading>()
   for i, (thousandths, count, separator) in rows {
-    reading = Reading {
-      line: i + 1,
-      angle: F64(thousandths) / 1000.0,
-      radius: (F64(count) + 1.0) / 7.0,
-    }
-
-    text.add("{reading.angle}{separators[separator]}{reading.radius}\n")
-    expected.push(reading)
+    (angle, radius) = (F64(thousandths) / 1000.0, (F64(count) + 1.0) / 7.0)
+    text.add("{angle}{separators[separator]}{radius}\n")
+    expected.push(reading(i + 1, "{angle}", angle, radius))
   }
 
   expect parse(text) == expected

@@ -1,7 +1,7 @@
 // Puts a result or a refusal into words.
 import unicode
 import ./coverage { Coverage, max_swing }
-import ./evaluation { Evaluation, Refusal }
+import ./evaluation { Evaluation, Refusal, min_angles }
 import ./grid { ticks_per_step }
 import ./readings { Reading }
 
@@ -60,8 +60,7 @@ fn contact_table(circle: Str, contacts: [Int], found: Evaluation, readings: [Rea
 pub fn explain(refusal: Refusal) -> Text {
   advice = "Measure at more angles, spread around the part."
   match refusal {
-    :too_few_points(count) =>
-      "it takes at least 4 points to show any error of form, and the file has {count}.\n{advice}"
+    :too_few_angles(count) => "it takes at least {min_angles} different angles to show any error of form, and the file has {count}.\n{advice}"
     :narrow_angles(coverage) => "the angles cover too little of the circle.\n{shortfall(coverage)}\n{advice} Angles are read as degrees."
     :narrow_arc(coverage) => "seen from the best center, the points cover too little of the circle.\n{shortfall(coverage)}\n{advice}"
     :nearly_straight => "the points lie almost in a straight band, so a tiny error could move the center without limit.\n{advice}"

@@ -50,3 +50,11 @@ wild 250 1440 0
 check wild 50
 wild 0.001 36000 0.002
 check wild 25.001
+
+# Three angles are too few, however many times around the part they're measured.
+awk 'BEGIN { for (i = 0; i < 1000000; i++) printf "%.1f %.3f\n", 0.1 + 120 * i, 25 + i % 7 / 1000 }' > three
+code=0
+timeout 60 "$PROGRAM" three --tolerance 1e-8 > report 2> refusal || code=$?
+[ "$code" = 3 ]
+[ ! -s report ]
+grep -q '4 different angles .* the file has 3\.' refusal

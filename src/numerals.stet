@@ -1,0 +1,52 @@
+// Numbers exactly as they were written, for the rules that a rounded float can't decide.
+import big { Integer }
+
+// The number is `digits` times 10^exponent. The digits have no zero at either end, so zero has
+// none. The exponent may be of any size, since a float takes 1e-99999999999999999999 for zero.
+type Numeral { is_negative: Bool, digits: List<u8>, exponent: Integer }
+
+const exponent_marks = ascii_set("eE")
+
+// The text has to be one that `to_float` accepts.
+fn Numeral.new(text: [u8]) -> Numeral {
+  (mantissa, power) = text.cut_in(exponent_marks)
+  places = mantissa.cut('.').1?.size else 0
+  digits = mantissa.filter(byte => byte.is_digit())
+  leading = digits.trim_end_chars("0")
+  Numeral {
+    is_negative: text.starts_with("-"),
+    digits: leading.trim_start_chars("0"),
+    exponent: integer(power else "0").add_int(digits.size - leading.size - places),
+  }
+}
+
+fn integer(text: [u8]) -> Integer {
+  Integer.parse_decimal(text.utf8_lossy(), max_digits: text.size) else panic("these are digits")
+}
+
+// Whether it's nearer to zero than 10^power is.
+fn Numeral.is_within_ten_to(self, power: Int) -> Bool {
+  @digits.is_empty() or @exponent.compare(Integer.from_int(power - @digits.size)) <= 0
+}
+
+// An angle less its whole turns: `units` times 10^exponent, from -180° up to 180°. That range keeps
+// a tiny negative angle short. The exponent is that of the last decimal place that isn't zero, or
+// else 0, so two directions are equal just if their angles differ by whole turns.
+pub type Direction { units: Integer, exponent: Integer }
+
+pub fn Direction.new(degrees: [u8]) -> Direction {
+  angle = Numeral(degrees)
+  zero = Integer.from_int(0)
+  if angle.digits.is_empty() { return Direction { units: zero, exponent: zero } }
+
+  signed = integer(angle.digits).mul_int(if angle.is_negative { -1 } else { 1 })
+  if angle.is_within_ten_to(0) { return Direction { units: signed, exponent: angle.exponent } }
+
+  exponent = angle.exponent.to_int() else panic("an angle is finite")
+  units = signed.mul(ten_to(max(exponent, 0)))
+  half_turn = ten_to(max(-exponent, 0)).mul_int(180)
+  turns = units.add(half_turn).div_rem_floor(half_turn.mul_int(2)) else panic("a turn isn't zero")
+  Direction { units: turns.remainder.sub(half_turn), exponent: Integer.from_int(min(exponent, 0)) }
+}
+
+fn ten_to(power: Size) -> Integer { Integer.from_int(10).pow(power) }
