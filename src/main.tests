@@ -286,3 +286,24 @@ test "angles are the same if and only if whole turns part them" (seed: u32) with
     }
   })
 }
+
+test "a refusal that a mistyped radius may have caused points to it" with scenarios {
+  advice = "Measure at more angles, spread around the part."
+  slipped =
+    "0 25.001\n45 25.002\n90 25003\n135 25.001\n180 24.999\n225 24.998\n270 24.999\n315 25\n"
+  band = "angle,radius\n0,25000\n60,25\n120,25\n180,25000\n240,25\n300,25\n"
+  with_tool(() => {
+    expect run_command("- -t 0.0001", input: slipped) == refused([
+      "seen from the best center, the points cover too little of the circle.",
+      "The widest unmeasured stretch is 179.9 degrees.",
+      "A measuring error could swing the center by 499.57 times its own size, and at most 5 is accepted.",
+      "The radii run from 24.998 (line 6) to 25003 (line 3). Check those readings first.",
+      advice,
+    ])
+    expect run_command("- -t 0.0001", input: band) == refused([
+      "the points lie almost in a straight band, so a tiny error could move the center without limit.",
+      "The radii run from 25 (line 3) to 25000 (line 2). Check those readings first.",
+      advice,
+    ])
+  })
+}
