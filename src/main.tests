@@ -307,3 +307,32 @@ test "a refusal that a mistyped radius may have caused points to it" with scenar
     ])
   })
 }
+
+// Few radii are used, so that the smallest and the largest are often on several lines.
+test "a refusal gives the range of the radii just if the angles passed" (seed: u32) with scenarios {
+  var rng = random.new(seed)
+  (count, arc) = (rng.between(3, 12), rng.choice([90, 360, 360, 360]) else never)
+  wild = rng.choice(["25003", "2.5003e4", "2.5e30", "0.025"]) else never
+  var file = "", lines = List<(F64, Int)>()
+  for i in 0..count {
+    radius = rng.choice(["25", "25.000", "25.002", "24.998", wild]) else never
+    file.add(rng.choice(["", "", "\n", "# 45 2\n"]) else never)
+    file.add("{i * arc / count} {radius}\n")
+    lines.push((number(radius), file.count("\n")))
+  }
+
+  (smallest, smallest_line) = lines.sorted()[0]
+  (largest, largest_line) = lines.sorted_by(line => (-line.0, line.1))[0]
+  ending = [
+    "The radii run from {smallest} (line {smallest_line}) to {largest} (line {largest_line}). Check those readings first.",
+    "Measure at more angles, spread around the part.\n",
+  ]
+  with_tool(() => {
+    result = run_command("- -t 0.0001", input: file)
+    if result.exit_code == 3 and count >= 4 and arc == 360 {
+      expect result.stdout == "" and result.stderr.ends_with(".\n{ending.join("\n")}")
+    } else {
+      expect not (result.stdout + result.stderr).contains("The radii")
+    }
+  })
+}
