@@ -47,6 +47,8 @@ The center is given from the measuring origin, with x toward 0° and y toward 90
 
 **Coverage** is measured by the *swing*: how far the center could move, as a multiple of a radial measuring error, with that error hiding the move. It's 2 divided by the narrowest width of the measured directions, drawn as points on a circle of radius 1. A full circle has a swing of 1, a half 2, a third 4 and a quarter 6.8. Anything above 5 is refused, such as a single arc of 106° or less, or two small clusters on opposite sides. The test is applied to the angles in the file, and again to the directions from the center that was found, whose swing is the one in the report. The swing judges the directions alone, as if the part were perfect. On a real part the center can move further, mostly where an outer and an inner contact lie close together.
 
+A mistyped radius can cause a refusal even if the angles are well spread, by drawing the best center far away or making a straight band fit best. So those two refusals give the smallest and the largest radius, each with the first line that has it. No reading is ever left out.
+
 ## What's proved and what's tested
 The readings are first rounded to a grid, whose *ticks* are 1,000 times finer than the last printed digit. The proofs about distances and directions are about the points on that grid. None of them rules out a crash, or a search that doesn't end.
 
@@ -71,5 +73,5 @@ The readings are first rounded to a grid, whose *ticks* are 1,000 times finer th
 - **Whether two angles are the same.** It's compared with whole numbers of any size, on angles of up to 400 decimal places.
 - **Working out the swing.** It's compared with trying every direction, and so is the choice between a zone and a refusal. Small errors are added to a perfect part's readings, to see that the center stays put.
 - **That a certificate is found whenever there is one** whose directions are clearly apart, and that of centers that tie, the search picks one that has it.
-- **The report's text,** and the wording of the messages. The printed zone, contacts and certificate are read back and checked against generated files, and the zone against a million points too.
+- **The report's text,** and the wording of the messages, including the range of the radii in a refusal. The printed zone, contacts and certificate are read back and checked against generated files, and the zone against a million points too.
 - **The rest of the command:** that it opens the file that you named, takes a heading only before the readings and only for degrees, and gives the other exit codes, such as 2 for a wrong command line.

@@ -69,7 +69,7 @@ fn main() -> u8 {
   }
 
   found = evaluate(measured, options.tolerance) catch refusal {
-    io.print_error("roundness: refused: {report.explain(refusal)}")
+    io.print_error("roundness: refused: {report.explain(refusal, measured)}")
     return Exit.refused.code
   }
 

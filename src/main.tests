@@ -82,6 +82,7 @@ test "each refusal says why, and prints no zone" with scenarios {
     )
     expect run_command("- -t 1", input: "-60 2\n0 1\n45 1.4142135623730951\n60 2\n") == refused([
       "the points lie almost in a straight band, so a tiny error could move the center without limit.",
+      "The radii run from 1 (line 2) to 2 (line 1). Check those readings first.",
       advice,
     ])
   })

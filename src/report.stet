@@ -57,14 +57,23 @@ fn contact_table(circle: Str, contacts: [Int], found: Evaluation, readings: [Rea
   heading + unicode.format_table(rows, [:right, :right, :right, :right])
 }
 
-pub fn explain(refusal: Refusal) -> Text {
+pub fn explain(refusal: Refusal, readings: [Reading]) -> Text {
   advice = "Measure at more angles, spread around the part."
   match refusal {
     :too_few_angles(count) => "it takes at least {min_angles} different angles to show any error of form, and the file has {count}.\n{advice}"
     :narrow_angles(coverage) => "the angles cover too little of the circle.\n{shortfall(coverage)}\n{advice} Angles are read as degrees."
-    :narrow_arc(coverage) => "seen from the best center, the points cover too little of the circle.\n{shortfall(coverage)}\n{advice}"
-    :nearly_straight => "the points lie almost in a straight band, so a tiny error could move the center without limit.\n{advice}"
+    :narrow_arc(coverage) => "seen from the best center, the points cover too little of the circle.\n{shortfall(coverage)}\n{radius_range(readings)}\n{advice}"
+    :nearly_straight => "the points lie almost in a straight band, so a tiny error could move the center without limit.\n{radius_range(readings)}\n{advice}"
   }
+}
+
+// If the angles are well spread, a mistyped radius may be the cause. Ties go to the first line.
+fn radius_range(readings: [Reading]) -> Text {
+  require readings.size > 0
+
+  smallest = readings.min_by(reading => reading.radius) else never
+  largest = readings.max_by(reading => reading.radius) else never
+  "The radii run from {smallest.radius} (line {smallest.line}) to {largest.radius} (line {largest.line}). Check those readings first."
 }
 
 fn shortfall(coverage: Coverage) -> Text {
