@@ -337,3 +337,48 @@ test "a refusal gives the range of the radii just if the angles passed" (seed: u
     }
   })
 }
+
+test "a number that can't be held is a bad line, and the message gives the limit" with scenarios {
+  (input, reason) = each(
+    (
+      "0 9.002\n3600000090.0000002 9\n180 9.2\n270 9\n",
+      "an angle above 10,000 or below -10,000 can't have more than 15 significant digits",
+    ),
+    (
+      "# too small to hold\n0 1e-320\n90 1.0001e-320\n180 1e-320\n270 1.0001e-320\n",
+      "the radius is below 1e-300, which is the smallest that's accepted",
+    ),
+  )
+  with_tool(() => {
+    expect run_command("- -t 0.0001", input: input)
+      == CommandResult { exit_code: 2, stderr: "roundness: line 2: {reason}\n" }
+  })
+}
+
+test "a long angle that's small, or only padded with zeros, is still measured" with scenarios {
+  input = "0 25.002\n9810.0000000000001 25\n36000180 25.002\n36000270.000000000000 25\n"
+  expected = """
+    center x       0.0000000000
+    center y       0.0000000000
+    outer radius  25.0020000001
+    inner radius  24.9999999999
+    gap            0.0020000002
+
+    4 points, with a swing of 1.42 (at most 5 is accepted)
+    certified by lines 1 (outer), 2 (inner), 3 (outer) and 4 (inner)
+
+    2 outer contacts
+    line     angle  radius       distance
+       1         0  25.002  25.0020000000
+       3  36000180  25.002  25.0020000000
+
+    2 inner contacts
+    line     angle  radius       distance
+       2      9810      25  25.0000000000
+       4  36000270      25  25.0000000000
+
+    """
+  with_tool(() => {
+    expect run_command("- -t 0.0001", input: input) == CommandResult { stdout: expected }
+  })
+}
