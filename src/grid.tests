@@ -1,5 +1,6 @@
 import big { Integer }
 import random
+import ./readings
 
 test "a distance is rounded down" {
   origin = Point { x: 0, y: 0 }
@@ -104,4 +105,36 @@ test "a length is written exactly, in any unit" (steps: i32, unit: Unit) {
   written = scale.format(Int(steps) * ticks_per_step)
   expect written.to_float() == F64.from_decimal(steps, unit - 11)
   expect (written.cut('.').1?.size else 0) == max(11 - unit, 0)
+}
+
+// Returns 1 to 25 digits, and the exponent that makes them a number of `whole_digits` digits.
+fn long_number(whole_digits: Int, edit rng: random.Rng) -> (Integer, Int) {
+  var digits = Integer.from_int(rng.between(1, 9))
+  more = rng.below(25)
+  for _ in 0..more { digits = digits.mul_int(10).add_int(rng.below(10)) }
+  (digits, whole_digits - 1 - more)
+}
+
+// The zone is proved to clear each point by 100 ticks, so 70 in both x and y still leaves it
+// inside.
+test "a line that's accepted is placed as it was written, whatever its numbers" (seed: u32) {
+  var rng = random.new(seed)
+  for radius_size in [2, rng.between(-323, -295), rng.between(-295, 308)] {
+    angle_size = rng.choice([4, 5, 6, rng.between(-5, 30)]) else never
+    (digits, angle_exponent) = long_number(angle_size, edit rng)
+    angle = digits.mul_int(rng.below(2) * 2 - 1)
+    (radius, radius_exponent) = long_number(radius_size, edit rng)
+    parsed = readings.parse("{angle}e{angle_exponent} {radius}e{radius_exponent}") catch _ {
+      is_long = digits.decimal().trim_end_chars("0").size > 15
+      expect (is_long and angle_size > 4) or radius_size <= -300
+      continue
+    }
+
+    scale = Scale.fitting(parsed[0].radius)
+    point = scale.point(parsed[0].angle, parsed[0].radius)
+    (cosine, sine) = exact_direction(times_ten_to(angle, angle_exponent + 30))
+    ticks = times_ten_to(radius, radius_exponent - scale.exponent + 30)
+    expect is_within(point.x, product(ticks, cosine), 70)
+    expect is_within(point.y, product(ticks, sine), 70)
+  }
 }
