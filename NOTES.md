@@ -5,10 +5,9 @@
 - **May a point that touches both circles help to certify?** We say yes, as either kind of contact but only once. Otherwise a perfect part could never be certified. So a tolerance as wide as the gap makes certifying easy, though it can't change the zone.
 - **Do an outer and an inner contact in exactly the same direction alternate?** We say no, and nor do two whose directions are so close that rounding could have parted them (a few trillionths of a degree, on a round part). So when repeated readings at one angle make up the whole gap, a true minimum zone can be reported as not certified, mostly where the gap is below a millionth of the radius. On made-up parts measured at both 0° and 360°, that was none of 2,500 read to 0.001, and 1 in 5 read to 0.000001. The alternative is to let such a pair count.
 - **Should a center that isn't steady be refused, even if the angles are well spread?** We refuse only for coverage. With `0 25`, `90 25`, `180 25`, `270 25` and `360 25.002`, adding 0.000001 at 90° rather than at 270° moves the center by 0.002. The gap stays the same, and both are certified with a swing of 1.42.
-- **Should a number be refused if it can't be read exactly?** We round it, since programs often write 17 digits or more. That can break rules 1 and 6, but only for an angle with over 15 digits that's also beyond about 30,000°, or a radius below 1e-307.
 
 ## Rules that must always hold
-1. Every point that I measured lies in the zone as it's printed, by its true distance from the printed center.
+1. Every point that I measured lies in the zone as it's printed, by its numbers as I wrote them and its true distance from the printed center.
 2. No other center gives a thinner zone, apart from rounding in the last printed digit.
 3. The contacts are exactly the points that are within my tolerance of a printed circle.
 4. A result is called certified only if four contacts, in four different directions, alternate between the outer and inner circles going around the part.
@@ -19,8 +18,10 @@
 ## Other rules
 - The tolerance is required and must be above zero, since no default suits every unit. It never changes the zone.
 - A tolerance below 3 in the last printed digit may miss true contacts. If the result then isn't certified, the report says so.
-- A radius must be above zero. Angles may be negative, repeated, unsorted or beyond 360°.
-- A number of up to 15 significant digits is taken as it was written, even an angle of many turns. A longer one is rounded to about 16 digits, and one below 1e-307 to fewer.
+- Angles may be negative, repeated, unsorted or beyond 360°.
+- A number of up to 15 significant digits is taken as it was written, even an angle of many turns. A longer one that's accepted is rounded to about 16 digits, and an angle or a tolerance below 1e-307 to fewer.
+- The two limits on numbers, and whether two angles are the same, go by every digit that was written, before any rounding. So `10000.00000000000000000001` is a bad angle, and `0.1` and `0.10000000000000000001` are different angles.
+- A radius of zero or less is told that it must be above zero, and not of the limit of 1e-300.
 - A wild reading is measured like any other, and a report that has a zone doesn't point it out. The time that it can cost, as README.md gives it, is acceptable.
 - One bad line stops the run, and the message gives its number.
 - Lines end with LF or CR LF. A line with any other break in the middle of its text, even in a comment, is a bad line: a lone carriage return, a form feed, a vertical tab, U+0085, U+2028 or U+2029.

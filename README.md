@@ -28,6 +28,8 @@ line  angle   radius       distance
 
 Each line of the file (`-` for standard input) has an angle in degrees and a radius, separated by spaces or a comma. Blank lines, `#` comments and a heading such as `angle,radius` are skipped, but a heading with a digit or another unit of angle is refused. The radii may be in any unit, which the tolerance and the results share.
 
+A number of over 15 significant digits is rounded to about 16. Two kinds of number can't be held well enough, and make a bad line: an angle above 10,000 or below -10,000 that has more than 15 significant digits, and a radius below 1e-300. Zeros before the first other digit, or after the last one, don't count.
+
 The center is given from the measuring origin, with x toward 0° and y toward 90°. A contact is a point that's within the tolerance of a printed circle, and its `distance` is from the printed center. Lengths are printed to the 12th significant digit of the largest radius. Both circles are rounded away from the points, so even a perfect part shows a gap of 2 in the last digit.
 
 | Exit code | Meaning |
@@ -53,7 +55,7 @@ A mistyped radius can cause a refusal even if the angles are well spread, by dra
 The readings are first rounded to a grid, whose *ticks* are 1,000 times finer than the last printed digit. The proofs about distances and directions are about the points on that grid. None of them rules out a crash, or a search that doesn't end.
 
 ### Proved
-**The file.** If it's accepted, each line is a reading, a heading, a comment or a blank, and has no stray line break inside it. No digit is skipped unless it's in a comment. The readings are exactly those lines' numbers, as floats, in order and with the right line numbers. A line that's called bad is never a valid reading, comment or blank.
+**The file.** If it's accepted, each line is a reading, a heading, a comment or a blank, and has no stray line break inside it. No digit is skipped unless it's in a comment. The readings are exactly those lines' numbers, as floats, in order and with the right line numbers. Each angle's text is kept as well, and no radius's float is below 1e-300. A line that's called bad is never a valid reading, comment or blank, unless its angle rounds to ±10,000 or its radius to 1e-300. Those edges are only tested.
 
 **The result.** Whenever there is one:
 - Its points are the readings, put on the grid one for one, and its tolerance is yours, in whole ticks.
@@ -69,7 +71,8 @@ The readings are first rounded to a grid, whose *ticks* are 1,000 times finer th
 
 ### Only tested
 - **That no other center gives a thinner zone,** beyond about 4 in the last digit, and that the search finds no center only when the best one is off the grid. On up to 10 points, it's compared with trying every candidate center, in integers of any size. It's also compared with a downhill search, on up to 400 points with wild readings among them, and with planted answers on up to about 100.
-- **That the grid is true to the readings.** A point is within 3 ticks of a 30-digit calculation, in x and y, and the zone leaves it 100. A tolerance reaches exactly as far as it should, in any unit.
+- **That the grid is true to the readings.** A point is within 3 ticks of a 30-digit calculation, in x and y, or within 70 if its numbers have over 15 digits, and the zone leaves it 100. A tolerance reaches exactly as far as it should, in any unit.
+- **That an angle that's too long is refused,** and that the limits on an angle and a radius go by the digits as they were written.
 - **Whether two angles are the same.** It's compared with whole numbers of any size, on angles of up to 400 decimal places.
 - **Working out the swing.** It's compared with trying every direction, and so is the choice between a zone and a refusal. Small errors are added to a perfect part's readings, to see that the center stays put.
 - **That a certificate is found whenever there is one** whose directions are clearly apart, and that of centers that tie, the search picks one that has it.

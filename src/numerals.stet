@@ -3,12 +3,12 @@ import big { Integer }
 
 // The number is `digits` times 10^exponent. The digits have no zero at either end, so zero has
 // none. The exponent may be of any size, since a float takes 1e-99999999999999999999 for zero.
-type Numeral { is_negative: Bool, digits: List<u8>, exponent: Integer }
+pub type Numeral { is_negative: Bool, pub readonly digits: List<u8>, exponent: Integer }
 
 const exponent_marks = ascii_set("eE")
 
 // The text has to be one that `to_float` accepts.
-fn Numeral.new(text: [u8]) -> Numeral {
+pub fn Numeral.new(text: [u8]) -> Numeral {
   (mantissa, power) = text.cut_in(exponent_marks)
   places = mantissa.cut('.').1?.size else 0
   digits = mantissa.filter(byte => byte.is_digit())
@@ -24,8 +24,10 @@ fn integer(text: [u8]) -> Integer {
   Integer.parse_decimal(text.utf8_lossy(), max_digits: text.size) else panic("these are digits")
 }
 
+pub fn Numeral.is_positive(self) -> Bool { not @is_negative and not @digits.is_empty() }
+
 // Whether it's nearer to zero than 10^power is.
-fn Numeral.is_within_ten_to(self, power: Int) -> Bool {
+pub fn Numeral.is_within_ten_to(self, power: Int) -> Bool {
   @digits.is_empty() or @exponent.compare(Integer.from_int(power - @digits.size)) <= 0
 }
 

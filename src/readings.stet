@@ -1,7 +1,11 @@
 // Reads the measurement file, which has an angle and a radius on each line.
+import ./numerals { Numeral }
+
+// Floats have fewer digits from about 1e-308 down.
+const min_radius = 1e-300
 
 pub type Degrees = F64 where it.is_finite()
-pub type Radius = F64 where it.is_finite() and it > 0.0
+pub type Radius = F64 where it.is_finite() and it >= min_radius
 
 pub data Reading {
   line: Int,
@@ -15,7 +19,9 @@ pub table Problem | message: LogLine {
   not_two_fields  | "expected an angle and a radius, separated by spaces or one comma"
   bad_heading     | "a heading can't have a digit in it, or give the angle in any unit but degrees"
   bad_angle       | "the angle isn't a finite number"
+  long_angle      | "an angle above 10,000 or below -10,000 can't have more than 15 significant digits"
   bad_radius      | "the radius isn't a finite number above zero"
+  tiny_radius     | "the radius is below 1e-300, which is the smallest that's accepted"
 }
 
 pub data BadLine { line: Int, problem: Problem }
@@ -62,7 +68,12 @@ fn parse_line(text: [u8], line: Int, may_be_heading: Bool) -> Reading? {
   }
 
   angle = parse_angle(first) else fail BadLine { line, problem: :bad_angle }
-  radius = parse_radius(second) else fail BadLine { line, problem: :bad_radius }
+  if is_long_angle(first, angle) { fail BadLine { line, problem: :long_angle } }
+
+  length = second.to_float() else fail BadLine { line, problem: :bad_radius }
+  if is_tiny_radius(second, length) { fail BadLine { line, problem: :tiny_radius } }
+
+  radius = Radius.of(length) else fail BadLine { line, problem: :bad_radius }
   Reading { line, angle, radius, written_angle: first }
 }
 
@@ -81,7 +92,23 @@ fn has_stray_break(text: [u8]) -> Bool {
 }
 
 fn parse_angle(field: [u8]) -> Degrees? { Degrees.of(try field.to_float()) }
-fn parse_radius(field: [u8]) -> Radius? { Radius.of(try field.to_float()) }
+
+// A float holds 15 digits for sure. Up to 10,000°, losing the rest can't move a point out of the
+// zone. Here and for the radius, the float only clears ordinary numbers quickly. The digits decide,
+// since a number on either side of a limit can round to the limit itself.
+fn is_long_angle(field: [u8], rounded: F64) -> Bool {
+  if rounded.abs() < 1e4 { return false }
+
+  written = Numeral(field)
+  written.digits.size > 15 and not written.is_within_ten_to(4)
+}
+
+fn is_tiny_radius(field: [u8], rounded: F64) -> Bool {
+  if rounded > min_radius { return false }
+
+  written = Numeral(field)
+  written.is_positive() and written.is_within_ten_to(-300)
+}
 
 // A line with a comma is split only there, so that "10 25,3" isn't taken for 10 and 25.
 fn fields(content: [u8]) -> List<[u8]> {
@@ -163,6 +190,11 @@ spec fn spells(line: [u8], reading: Reading) -> Bool {
     and second.to_float() == reading.radius
 }
 
+spec fn significant_digits(number: [u8]) -> Int {
+  number.cut_in(ascii_set("eE")).0.filter(byte => '0' <= byte <= '9').trim_chars("0").size
+}
+
+// This leaves out a number that rounds to a limit, which may be good or bad.
 spec fn is_good(line: [u8]) -> Bool {
   opaque
   is_one_line(line)
@@ -170,7 +202,8 @@ spec fn is_good(line: [u8]) -> Bool {
       or (split_fields(content_of(line)) is [first, second]
         and first.to_float() is some(angle)
         and angle.is_finite()
+        and (angle.abs() < 10_000.0 or significant_digits(first) <= 15)
         and second.to_float() is some(radius)
         and radius.is_finite()
-        and radius > 0.0))
+        and radius > 1e-300))
 }

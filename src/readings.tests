@@ -50,6 +50,44 @@ test "a radius is a finite number above zero" {
   expect parse("10,{text}") fails BadLine { line: 1, problem: :bad_radius }
 }
 
+test "an angle beyond 10,000 has at most 15 significant digits" {
+  sign = each("", "+", "-")
+  for angle in [
+    "10000.00000000001",
+    "10000.00000000000000000001",
+    "1234567890123456",
+    "0.001000000000000001e7",
+    "1234567890123456E200",
+  ] {
+    expect parse("{sign}{angle} 25") fails BadLine { line: 1, problem: :long_angle }
+  }
+
+  for angle in [
+    "10000.0000000001",
+    "10000.00000000000000000000",
+    "9999.99999999999999999999",
+    "000123456789012345000.000",
+    "0.00123456789012345e123",
+    "123456789012345678901e-17",
+  ] {
+    expect parse("{sign}{angle} 25").size == 1
+  }
+}
+
+test "a radius is at least 1e-300" {
+  for radius in ["9.9e-301", "9.99999999999999999999e-301", "1e-400", "1e-99999999999999999999"] {
+    expect parse("0 {radius}") fails BadLine { line: 1, problem: :tiny_radius }
+  }
+
+  for radius in ["1e-300", "0.01E-298", "1.00000000000000000001e-300"] {
+    expect parse("0 {radius}") == [reading(1, "0", 0.0, 1e-300)]
+  }
+
+  for radius in ["0e-400", "-1e-400", "-1e-320"] {
+    expect parse("0 {radius}") fails BadLine { line: 1, problem: :bad_radius }
+  }
+}
+
 test "a heading among the readings is refused, since it may start another part" {
   expect parse("0 25\nangle radius\n0 30") fails BadLine { line: 2, problem: :bad_angle }
 }
