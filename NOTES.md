@@ -1,10 +1,7 @@
 # Notes
 
 ## Open questions about the spec
-- **How little coverage is too little?** The spec leaves it to the builder. We refuse when a measuring error could pass for a shift of the center more than 5 times as large, which rules out a single arc of under about 106°. Does that suit the parts that are inspected?
-- **May a point that touches both circles help to certify?** We say yes, as either kind of contact but only once. Otherwise a perfect part could never be certified. So a tolerance as wide as the gap makes certifying easy, though it can't change the zone.
-- **Do an outer and an inner contact in exactly the same direction alternate?** We say no, and nor do two whose directions are so close that rounding could have parted them (a few trillionths of a degree, on a round part). So when repeated readings at one angle make up the whole gap, a true minimum zone can be reported as not certified, mostly where the gap is below a millionth of the radius. On made-up parts measured at both 0° and 360°, that was none of 2,500 read to 0.001, and 1 in 5 read to 0.000001. The alternative is to let such a pair count.
-- **Should a center that isn't steady be refused, even if the angles are well spread?** We refuse only for coverage. With `0 25`, `90 25`, `180 25`, `270 25` and `360 25.002`, adding 0.000001 at 90° rather than at 270° moves the center by 0.002. The gap stays the same, and both are certified with a swing of 1.42.
+None.
 
 ## Rules that must always hold
 1. Every point that I measured lies in the zone as it's printed, by its numbers as I wrote them and its true distance from the printed center.
@@ -26,6 +23,9 @@
 - One bad line stops the run, and the message gives its number.
 - Lines end with LF or CR LF. A line with any other break in the middle of its text, even in a comment, is a bad line: a lone carriage return, a form feed, a vertical tab, U+0085, U+2028 or U+2029.
 - A heading is two fields that begin with "angle" and "radius", in that order and in either case, before the first reading. It's a bad line if it has a digit, or if its first field has some other word and doesn't say "deg". So `Angle (deg)` and `Angles in °` pass, and `angle (gon)` doesn't. The rest of the radius's field isn't looked at.
+- The limit on the swing is 5, and well spread points aren't refused for an unsteady center. With `0 25`, `90 25`, `180 25`, `270 25` and `360 25.002`, adding 0.000001 at 90° rather than at 270° moves the center by 0.002, and both are certified.
+- A point that touches both circles may help to certify, as either kind of contact but only once. So a tolerance as wide as the gap makes certifying easy.
+- Two contacts in one direction don't alternate, and nor do two whose directions are so close that rounding could have parted them (a few trillionths of a degree, on a round part). So when repeated readings at one angle make up the whole gap, a true minimum zone can be reported as not certified, mostly where the gap is below a millionth of the radius.
 - Contacts are listed in the file's order. One that touches both circles is in both lists.
 - The certificate names its four contacts counterclockwise, starting with an outer one.
 - If several centers tie for the thinnest zone, just one is reported, by choice one that can be certified.
