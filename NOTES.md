@@ -1,7 +1,7 @@
 # Notes
 
 ## Open questions about the spec
-None.
+- **May a report change, so that rule 4 also holds for a long angle of several turns?** Rounding an angle of over 15 digits can part it from its own repeat by a trillionth of a degree, which is more than the certificate allows for. Contacts at `1.0332692733385` and `9721.0332692733385` have passed for two directions in this way, though they count as one angle. The zone still holds every point. We leave it, since long numbers are to be rounded as before and accepted files are to keep their reports. The cure is to take whole turns off before rounding, which could change a last digit in other reports, or to lower the limit of 10,000 to 360.
 
 ## Rules that must always hold
 1. Every point that I measured lies in the zone as it's printed, by its numbers as I wrote them and its true distance from the printed center.

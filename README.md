@@ -43,7 +43,7 @@ The center is given from the measuring origin, with x toward 0° and y toward 90
 ## Methods
 **The search** uses true distances, and covers the whole plane, so it can't stop at a center that's only locally best. It solves a small working set of points completely, by trying each center that's equally far from two outer points and from two inner ones. No ring around all the points can be thinner than that one, so if it holds them all, it's the answer. Otherwise the nearest and farthest points join the set, and it tries again. A million points from a round part take a second or two. One wild reading, such as a slipped decimal point, makes rings all around the part nearly tie, and the time can then grow with the square of the count. If the other radii are all equal, 360 points take 0.1 s and 3,600 take 15 s. With ordinary noise, 36,000 take a second or so, and a million half a minute.
 
-**The certificate** comes from a separate check, which sees only the points, the printed zone and the tolerance, and uses exact arithmetic. Two contacts count as one direction if rounding could have parted them.
+**The certificate** comes from a separate check, which sees only the points, the printed zone and the tolerance, and uses exact arithmetic. Two contacts count as one direction if rounding to the grid could have parted them. That doesn't allow for rounding an angle of over 15 digits and several turns, which can pass for another direction than its own repeat.
 
 **Four different angles** are needed, since some circle passes through any three points. Angles that differ by whole turns, such as 0.1, 360.1 and -359.9, are the same angle. Any other two differ, however close they are, going by all the digits that you wrote. So this rule has a limit: 0, 120, 240 and 0.001 pass it, though they say hardly more of the part's form than three angles would. Once there are four, every repeat counts as a point.
 
