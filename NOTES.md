@@ -1,7 +1,7 @@
 # Notes
 
 ## Open questions about the spec
-- **May a report change, so that rule 4 also holds for a long angle of several turns?** Rounding an angle of over 15 digits can part it from its own repeat by a trillionth of a degree, which is more than the certificate allows for. Contacts at `1.0332692733385` and `9721.0332692733385` have passed for two directions in this way, though they count as one angle. The zone still holds every point. We leave it, since long numbers are to be rounded as before and accepted files are to keep their reports. The cure is to take whole turns off before rounding, which could change a last digit in other reports, or to lower the limit of 10,000 to 360.
+- **Is the swing of the filtered points also to be judged from the measuring origin?** We judge it only from their own center. The tests of the file's angles, for four different ones and for their swing, aren't repeated, since the filtered points stand for the same readings.
 
 ## Rules that must always hold
 1. Every point that I measured lies in the zone as it's printed, by its numbers as I wrote them and its true distance from the printed center.
@@ -11,12 +11,17 @@
 5. If my points cover too little of the circle to fix its center, I get a refusal that says why, and no zone.
 6. No line of my file is silently dropped or misread.
 7. I never get a zone from fewer than 4 different angles.
+8. Every filtered point lies in both zones. So filtering never widens the gap, apart from rounding.
+9. Given a limit, a report exits with 0 only if its last zone is certified and within that limit.
+
+With a filter, rule 1 is about the first zone. Rules 2 to 5 hold for the filtered points and their zone as well.
 
 ## Other rules
 - The tolerance is required and must be above zero, since no default suits every unit. It never changes the zone.
 - A tolerance below 3 in the last printed digit may miss true contacts. If the result then isn't certified, the report says so.
 - Angles may be negative, repeated, unsorted or beyond 360°.
-- A number of up to 15 significant digits is taken as it was written, even an angle of many turns. A longer one that's accepted is rounded to about 16 digits, and an angle or a tolerance below 1e-307 to fewer.
+- A number of up to 15 significant digits is taken as it was written, even an angle of many turns. A longer one that's accepted is rounded to about 16 digits, and an angle, a tolerance or a limit below 1e-307 to fewer.
+- Whole turns come off a long angle before it's rounded, so `9724.0626636177286` is placed just where `4.0626636177286` is. The tables still give it with its turns.
 - The two limits on numbers, and whether two angles are the same, go by every digit that was written, before any rounding. So `10000.00000000000000000001` is a bad angle, and `0.1` and `0.10000000000000000001` are different angles.
 - A radius of zero or less is told that it must be above zero, and not of the limit of 1e-300.
 - A wild reading is measured like any other, and a report that has a zone doesn't point it out. The time that it can cost, as README.md gives it, is acceptable.
@@ -30,3 +35,9 @@
 - The certificate names its four contacts counterclockwise, starting with an outer one.
 - If several centers tie for the thinnest zone, just one is reported, by choice one that can be certified.
 - If a straight band, or a ring with a very distant center, holds the points more tightly than any ring near them, they're refused.
+- `--filter N` takes a whole number from 5 to 5000. Each filtered point keeps its direction from the first zone's printed center. Its distance is the mean of all the points' distances, weighted by exp(-(π × N × D / 360)² / ln 2) for a direction that's D degrees away. Repeats count, and nothing is filled in.
+- A file is too sparse to filter if some reading has no different angle within 60/N degrees, going by every digit that was written, less whole turns. Exactly 60/N is near enough. The other refusals of the file come first.
+- That refusal names the first such line. It rounds the spacing down to 6 decimal places, so that the spacing it asks for is always enough.
+- A refusal of the filtered points says that they were filtered. The range of radii that it gives is the file's.
+- `--limit L` judges the last gap that's printed, which is within the limit if it's at most L plus 4 in its last digit. A part that's over exits with 5, certified or not, unless the output is lost.
+- That last digit is the 12th significant digit of the largest radius, even where a radius of 1e12 or more has zeros printed after it.
