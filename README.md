@@ -28,7 +28,7 @@ line  angle   radius       distance
 
 Each line of the file (`-` for standard input) has an angle in degrees and a radius, separated by spaces or a comma. Blank lines, `#` comments and a heading such as `angle,radius` are skipped, but a heading with a digit or another unit of angle is refused. The radii may be in any unit, which the tolerance and the results share.
 
-A number of over 15 significant digits is rounded to about 16. Two kinds of number can't be held well enough, and make a bad line: an angle above 10,000 or below -10,000 that has more than 15 significant digits, and a radius below 1e-300. Zeros before the first other digit, or after the last one, don't count.
+A number of over 15 significant digits is rounded to about 16, after any whole turns are taken off an angle. Two kinds of number can't be held well enough, and make a bad line: an angle above 10,000 or below -10,000 that has more than 15 significant digits, and a radius below 1e-300. Zeros before the first other digit, or after the last one, don't count.
 
 The center is given from the measuring origin, with x toward 0° and y toward 90°. A contact is a point that's within the tolerance of a printed circle, and its `distance` is from the printed center. Lengths are printed to the 12th significant digit of the largest radius. Both circles are rounded away from the points, so even a perfect part shows a gap of 2 in the last digit.
 
@@ -43,7 +43,7 @@ The center is given from the measuring origin, with x toward 0° and y toward 90
 ## Methods
 **The search** uses true distances, and covers the whole plane, so it can't stop at a center that's only locally best. It solves a small working set of points completely, by trying each center that's equally far from two outer points and from two inner ones. No ring around all the points can be thinner than that one, so if it holds them all, it's the answer. Otherwise the nearest and farthest points join the set, and it tries again. A million points from a round part take a second or two. One wild reading, such as a slipped decimal point, makes rings all around the part nearly tie, and the time can then grow with the square of the count. If the other radii are all equal, 360 points take 0.1 s and 3,600 take 15 s. With ordinary noise, 36,000 take a second or so, and a million half a minute.
 
-**The certificate** comes from a separate check, which sees only the points, the printed zone and the tolerance, and uses exact arithmetic. Two contacts count as one direction if rounding to the grid could have parted them. That doesn't allow for rounding an angle of over 15 digits and several turns, which can pass for another direction than its own repeat.
+**The certificate** comes from a separate check, which sees only the points, the printed zone and the tolerance, and uses exact arithmetic. Two contacts count as one direction if rounding to the grid could have parted them.
 
 **Four different angles** are needed, since some circle passes through any three points. Angles that differ by whole turns, such as 0.1, 360.1 and -359.9, are the same angle. Any other two differ, however close they are, going by all the digits that you wrote. So this rule has a limit: 0, 120, 240 and 0.001 pass it, though they say hardly more of the part's form than three angles would. Once there are four, every repeat counts as a point.
 
@@ -71,7 +71,7 @@ The readings are first rounded to a grid, whose *ticks* are 1,000 times finer th
 
 ### Only tested
 - **That no other center gives a thinner zone,** beyond about 4 in the last digit, and that the search finds no center only when the best one is off the grid. On up to 10 points, it's compared with trying every candidate center, in integers of any size. It's also compared with a downhill search, on up to 400 points with wild readings among them, and with planted answers on up to about 100.
-- **That the grid is true to the readings.** A point is within 3 ticks of a 30-digit calculation, in x and y, or within 70 if its numbers have over 15 digits, and the zone leaves it 100. A tolerance reaches exactly as far as it should, in any unit.
+- **That the grid is true to the readings.** A point is within 3 ticks of a 30-digit calculation, in x and y, however long its numbers are, and the zone leaves it 100. A tolerance reaches exactly as far as it should, in any unit.
 - **That an angle that's too long is refused,** and that the limits on an angle and a radius go by the digits as they were written.
 - **Whether two angles are the same.** It's compared with whole numbers of any size, on angles of up to 400 decimal places.
 - **Working out the swing.** It's compared with trying every direction, and so is the choice between a zone and a refusal. Small errors are added to a perfect part's readings, to see that the center stays put.

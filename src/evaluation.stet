@@ -35,7 +35,7 @@ pub fn evaluate(readings: [Reading], tolerance: Tolerance) -> Evaluation {
   claim if succeeds { result.points.size == readings.size }
   claim if succeeds {
     every i, reading in readings {
-      result.points[i] == result.scale.point(reading.angle, reading.radius)
+      result.points[i] == result.scale.point(reading.placed_angle(), reading.radius)
     }
   }
 
@@ -87,7 +87,7 @@ pub fn evaluate(readings: [Reading], tolerance: Tolerance) -> Evaluation {
   // from the center. Working out a swing is only tested.
   claim if succeeds {
     readings.size >= 4
-      and Coverage.of_angles(readings.map(reading => reading.angle)).swing() <= 5.0
+      and Coverage.of_angles(readings.map(reading => reading.placed_angle())).swing() <= 5.0
       and identical(result.coverage, Coverage.around(result.zone.center, result.points))
       and result.coverage.swing() <= 5.0
   }
@@ -96,7 +96,7 @@ pub fn evaluate(readings: [Reading], tolerance: Tolerance) -> Evaluation {
   claim if fails :too_few_angles(count) { count == different_angles(readings).size and count < 4 }
   claim if different_angles(readings).size < 4 { fails :too_few_angles(_) }
   claim if fails :narrow_angles(seen) {
-    identical(seen, Coverage.of_angles(readings.map(reading => reading.angle)))
+    identical(seen, Coverage.of_angles(readings.map(reading => reading.placed_angle())))
       and not (seen.swing() <= 5.0)
   }
 
@@ -110,7 +110,7 @@ pub fn evaluate(readings: [Reading], tolerance: Tolerance) -> Evaluation {
   angles = different_angles(readings).size
   if angles < min_angles { fail Refusal.too_few_angles(angles) }
 
-  measured = Coverage.of_angles(readings.map(reading => reading.angle))
+  measured = Coverage.of_angles(readings.map(reading => reading.placed_angle()))
   if not measured.is_adequate() { fail Refusal.narrow_angles(measured) }
 
   (scale, points) = place(readings)
@@ -165,7 +165,7 @@ fn place(readings: [Reading]) -> (Scale, List<Point>) {
   require readings.size > 0
 
   scale = Scale.fitting(readings.map(reading => reading.radius).max() else never)
-  (scale, readings.map(reading => scale.point(reading.angle, reading.radius)))
+  (scale, readings.map(reading => scale.point(reading.placed_angle(), reading.radius)))
 }
 
 pub proof fn largest_tolerance_loses_no_contact(zone: Zone, circle: Circle, point: Point) {

@@ -115,8 +115,7 @@ fn long_number(whole_digits: Int, edit rng: random.Rng) -> (Integer, Int) {
   (digits, whole_digits - 1 - more)
 }
 
-// The zone is proved to clear each point by 100 ticks, so 70 in both x and y still leaves it
-// inside.
+// The certificate allows for no more drift than this, however long the numbers are.
 test "a line that's accepted is placed as it was written, whatever its numbers" (seed: u32) {
   var rng = random.new(seed)
   for radius_size in [2, rng.between(-323, -295), rng.between(-295, 308)] {
@@ -131,10 +130,10 @@ test "a line that's accepted is placed as it was written, whatever its numbers" 
     }
 
     scale = Scale.fitting(parsed[0].radius)
-    point = scale.point(parsed[0].angle, parsed[0].radius)
+    point = scale.point(parsed[0].placed_angle(), parsed[0].radius)
     (cosine, sine) = exact_direction(times_ten_to(angle, angle_exponent + 30))
     ticks = times_ten_to(radius, radius_exponent - scale.exponent + 30)
-    expect is_within(point.x, product(ticks, cosine), 70)
-    expect is_within(point.y, product(ticks, sine), 70)
+    expect is_within(point.x, product(ticks, cosine), max_drift)
+    expect is_within(point.y, product(ticks, sine), max_drift)
   }
 }

@@ -382,3 +382,20 @@ test "a long angle that's small, or only padded with zeros, is still measured" w
     expect run_command("- -t 0.0001", input: input) == CommandResult { stdout: expected }
   })
 }
+
+// Three directions can't be certified. The fourth angle is too close to the third to count.
+test "a long angle of several turns isn't a second direction" with scenarios {
+  (first, again) = each(
+    ("4.0626636177286", "9724.0626636177286"),
+    ("4.0626636177286", "-9715.9373363822714"),
+    ("4.0626636177286", "-355.9373363822714"),
+    ("1.0332692733385", "9721.0332692733385"),
+  )
+  radius = each("9.4", "9.99", "25")
+  angles = [first, again, "120", "240", "240.00000000000000000001"]
+  input = angles.map(angle => "{angle} {radius}\n").join("")
+  with_tool(() => {
+    result = run_command("- -t 0.0001", input: input)
+    expect result.exit_code == 1 and result.stdout.contains("not certified")
+  })
+}

@@ -3,9 +3,10 @@ import big { Integer }
 
 // The number is `digits` times 10^exponent. The digits have no zero at either end, so zero has
 // none. The exponent may be of any size, since a float takes 1e-99999999999999999999 for zero.
-pub type Numeral { is_negative: Bool, pub readonly digits: List<u8>, exponent: Integer }
+pub type Numeral { is_negative: Bool, digits: List<u8>, exponent: Integer }
 
 const exponent_marks = ascii_set("eE")
+const padding = ascii_set("+-.0")
 
 // The text has to be one that `to_float` accepts.
 pub fn Numeral.new(text: [u8]) -> Numeral {
@@ -22,6 +23,12 @@ pub fn Numeral.new(text: [u8]) -> Numeral {
 
 fn integer(text: [u8]) -> Integer {
   Integer.parse_decimal(text.utf8_lossy(), max_digits: text.size) else panic("these are digits")
+}
+
+// Whether it has over 15 significant digits, which a float may not hold. This builds no Numeral, so
+// it's quick enough for every reading.
+pub fn is_long(text: [u8]) -> Bool {
+  text.cut_in(exponent_marks).0.trim_chars(padding).count(byte => byte.is_digit()) > 15
 }
 
 pub fn Numeral.is_positive(self) -> Bool { not @is_negative and not @digits.is_empty() }
@@ -49,6 +56,19 @@ pub fn Direction.new(degrees: [u8]) -> Direction {
   half_turn = ten_to(max(-exponent, 0)).mul_int(180)
   turns = units.add(half_turn).div_rem_floor(half_turn.mul_int(2)) else panic("a turn isn't zero")
   Direction { units: turns.remainder.sub(half_turn), exponent: Integer.from_int(min(exponent, 0)) }
+}
+
+// Returns the float that's nearest to the direction, counted from 0° up to 360°.
+pub fn Direction.degrees(self) -> F64 {
+  // Past these places, the number is still too small for any float.
+  places = at_most(@exponent.neg(), @units.magnitude.bit_length() + 400)
+  degree = ten_to(places)
+  units = if @units.negative { @units.add(degree.mul_int(360)) } else { @units }
+  units.divide_to_float(degree) else panic("a direction is finite")
+}
+
+fn at_most(number: Integer, limit: Int) -> Int {
+  if number.compare(Integer.from_int(limit)) < 0 { number.to_int() else never } else { limit }
 }
 
 fn ten_to(power: Size) -> Integer { Integer.from_int(10).pow(power) }

@@ -24,3 +24,16 @@ test "any other two differ, even if their floats don't" {
   )
   expect Direction(a) != Direction(b)
 }
+
+test "whole turns come off before a direction is rounded" {
+  (written, degrees) = each(
+    ("9724.0626636177286", 4.0626636177286),
+    ("-9715.9373363822714", 4.0626636177286),
+    ("9999.12345678901234567", 279.12345678901234567),
+    ("-1e23", 80.0),
+    ("-720", 0.0),
+    ("1e-99999999999999999999", 0.0),
+    ("-1e-99999999999999999999", 360.0),
+  )
+  expect Direction(written).degrees() == degrees
+}

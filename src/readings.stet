@@ -1,5 +1,5 @@
 // Reads the measurement file, which has an angle and a radius on each line.
-import ./numerals { Numeral }
+import ./numerals { Direction, Numeral, is_long }
 
 // Floats have fewer digits from about 1e-308 down.
 const min_radius = 1e-300
@@ -12,6 +12,14 @@ pub data Reading {
   angle: Degrees,
   radius: Radius,
   written_angle: List<u8>,  // Rounding could join two angles, or part two that are a turn apart.
+}
+
+// Returns the angle at which the reading goes on the grid. A long angle loses its whole turns
+// before it's rounded, or the rounding could part it from its own repeat by more than a point may
+// drift.
+pub fn Reading.placed_angle(self) -> F64 {
+  if @angle.abs() < 360.0 or not is_long(@written_angle) { return @angle }
+  Direction(@written_angle).degrees()
 }
 
 pub table Problem | message: LogLine {
@@ -93,14 +101,12 @@ fn has_stray_break(text: [u8]) -> Bool {
 
 fn parse_angle(field: [u8]) -> Degrees? { Degrees.of(try field.to_float()) }
 
-// A float holds 15 digits for sure. Up to 10,000°, losing the rest can't move a point out of the
-// zone. Here and for the radius, the float only clears ordinary numbers quickly. The digits decide,
-// since a number on either side of a limit can round to the limit itself.
+// Here and for the radius, the float only clears ordinary numbers quickly. The digits decide, since
+// a number on either side of a limit can round to the limit itself.
 fn is_long_angle(field: [u8], rounded: F64) -> Bool {
   if rounded.abs() < 1e4 { return false }
 
-  written = Numeral(field)
-  written.digits.size > 15 and not written.is_within_ten_to(4)
+  is_long(field) and not Numeral(field).is_within_ten_to(4)
 }
 
 fn is_tiny_radius(field: [u8], rounded: F64) -> Bool {
