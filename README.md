@@ -39,6 +39,10 @@ The center is given from the measuring origin, with x toward 0° and y toward 90
 | 2 | The command line or the file is wrong |
 | 3 | Refused, with the reason: there are fewer than 4 different angles, or the points are too poorly spread |
 | 4 | The report couldn't be written |
+| 5 | The part is over the limit, whether or not it's certified |
+
+## Judging a part against its drawing
+**`--limit L`** ends the output with `within the limit of L` or `over the limit of L`. Since circles are rounded outward, a part is within the limit if the last gap that's printed is at most L plus 4 in its last digit. So 0.0020000002 is within 0.002.
 
 ## Methods
 **The search** uses true distances, and covers the whole plane, so it can't stop at a center that's only locally best. It solves a small working set of points completely, by trying each center that's equally far from two outer points and from two inner ones. No ring around all the points can be thinner than that one, so if it holds them all, it's the answer. Otherwise the nearest and farthest points join the set, and it tries again. A million points from a round part take a second or two. One wild reading, such as a slipped decimal point, makes rings all around the part nearly tie, and the time can then grow with the square of the count. If the other radii are all equal, 360 points take 0.1 s and 3,600 take 15 s. With ordinary noise, 36,000 take a second or so, and a million half a minute.

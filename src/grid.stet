@@ -45,7 +45,7 @@ pub fn Point.distance(self, other: Point) -> Length {
 }
 
 // Converts between ticks and the file's own unit. A tick is 10^exponent of those.
-pub type Scale { exponent: Int }
+pub type Scale { pub readonly exponent: Int }
 
 pub fn Scale.fitting(largest_radius: F64) -> Scale {
   (digits, exponent) = largest_radius.decimal_digits() else panic("a radius is finite")

@@ -1,19 +1,24 @@
-// roundness FILE --tolerance T
+// roundness FILE --tolerance T [--limit L]
 import cli
 import io
-import ./evaluation { Tolerance, evaluate }
+import ./evaluation { Tolerance }
+import ./inspection { Inspection, Limit, inspect, meets }
 import ./readings
 import ./report
 
 // Finds the thinnest ring that holds a part's measured points. Each line of FILE has an angle in
 // degrees and a radius. Exits with 0 if the result is certified, 1 if it isn't, 2 for bad input,
-// 3 if the angles are too few or too poorly spread, and 4 if the report can't be written.
+// 3 if the angles are too few or too poorly spread, 4 if the report can't be written, and 5 if the
+// part is over the limit.
 data Options {
   file: cli.FileOrDash,  // the measurements, or - for standard input
   tolerance: Tolerance,  // how near a circle a contact is, in the radii's unit
+  limit: Limit?,         // the widest gap that passes, in the radii's unit
 }
 
-Options is cli.Cli { file as "FILE", tolerance as "-t --tolerance T" }
+Options is cli.Cli {
+  file as "FILE", tolerance as "-t --tolerance T", limit as "--limit L"
+}
 
 table Exit      | code: u8 {
   certified     | 0
@@ -21,25 +26,26 @@ table Exit      | code: u8 {
   bad_input     | 2
   refused       | 3
   output_lost   | 4
+  over_limit    | 5
 }
 
 fn main() -> u8 {
-  // All of the input is parsed, and all of its readings are evaluated, with the user's tolerance.
+  // All of the input is parsed, and all of its readings are inspected, with the user's options.
   claim before readings.parse(bytes) {
     any io.Reader.read_all(_, _) returned all { bytes == all }
   }
 
-  claim before evaluate(given, tolerance) {
+  claim before inspect(given, tolerance, limit) {
     any readings.parse(_) returned parsed { identical(given, parsed) }
       and any cli.read<Options>(_, _, _, _, _) returned asked {
-        identical(tolerance, asked.tolerance)
+        identical(tolerance, asked.tolerance) and identical(limit, asked.limit)
       }
   }
 
-  // The only report is of that evaluation, so there's none after a refusal.
+  // The only report is of that inspection, so there's none after a refusal.
   claim before report.describe(described, given) {
-    any evaluate(evaluated, _) returned answer {
-      identical(described, answer) and identical(given, evaluated)
+    any inspect(inspected, _, _) returned answer {
+      identical(described, answer) and identical(given, inspected)
     }
   }
 
@@ -49,15 +55,23 @@ fn main() -> u8 {
 
   claim never uses Stdout except [cli.read, cli.report, io.write_stdout]
 
-  // Once the command line is accepted, exit code 0 means that a certified report was written.
+  // Once the command line is accepted, exit code 0 means that a certified report was written,
+  // and that the part is within any limit.
   claim if result == 0 {
     cli.read<Options> failed _
-      or (io.write_stdout returned _
-        and any evaluate(_, _) returned answer { answer.certificate is not none })
+      or (io.write_stdout returned _ and any inspect(_, _, limit) returned answer {
+        answer.measured.certificate is not none
+          and if limit is some(given) { meets(answer.measured, given) }
+      })
+  }
+
+  // A written report exits with 5 just if the part is over the limit.
+  claim not (io.write_stdout returned _) or any inspect(_, _, limit) returned answer {
+    (result == 5) == (limit is some(given) and not meets(answer.measured, given))
   }
 
   // A refusal is explained, and has its own exit code.
-  claim evaluate never failed or (result == 3 and report.explain called and io.print_error called)
+  claim inspect never failed or (result == 3 and report.explain called and io.print_error called)
 
   options = cli.read<Options>("roundness") catch e { return cli.report(e) }
   input = io.reader_or_stdin(options.file.path()).read_all() catch e {
@@ -68,7 +82,7 @@ fn main() -> u8 {
     return io.report(Exit.bad_input.code, "roundness: line {e.line}: {e.problem.message}")
   }
 
-  found = evaluate(measured, options.tolerance) catch refusal {
+  found = inspect(measured, options.tolerance, options.limit) catch refusal {
     io.print_error("roundness: refused: {report.explain(refusal, measured)}")
     return Exit.refused.code
   }
@@ -77,5 +91,10 @@ fn main() -> u8 {
     return io.report(Exit.output_lost.code, "roundness: the report is incomplete: {e}")
   }
 
-  if found.certificate is none { Exit.not_certified.code } else { Exit.certified.code }
+  outcome(found).code
+}
+
+fn outcome(found: Inspection) -> Exit {
+  if found.verdict is some(verdict) and not verdict.is_within { return :over_limit }
+  if found.measured.certificate is none { :not_certified } else { :certified }
 }

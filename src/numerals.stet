@@ -71,4 +71,4 @@ fn at_most(number: Integer, limit: Int) -> Int {
   if number.compare(Integer.from_int(limit)) < 0 { number.to_int() else never } else { limit }
 }
 
-fn ten_to(power: Size) -> Integer { Integer.from_int(10).pow(power) }
+pub fn ten_to(power: Size) -> Integer { Integer.from_int(10).pow(power) }

@@ -3,12 +3,22 @@ import unicode
 import ./coverage { Coverage, max_swing }
 import ./evaluation { Evaluation, Refusal, min_angles }
 import ./grid { ticks_per_step }
+import ./inspection { Inspection }
 import ./readings { Reading }
 
 // Rounding the center and then a radius can leave a true contact 2.6 steps from its circle.
 const finest_tolerance = 3 * ticks_per_step
 
-pub fn describe(found: Evaluation, readings: [Reading]) -> Text {
+pub fn describe(inspection: Inspection, readings: [Reading]) -> Text {
+  var text = describe_zone(inspection.measured, readings)
+  if inspection.verdict is some(verdict) {
+    text.add("\n{if verdict.is_within { "within" } else { "over" }} the limit of {verdict.limit}\n")
+  }
+
+  text
+}
+
+fn describe_zone(found: Evaluation, readings: [Reading]) -> Text {
   (scale, zone) = (found.scale, found.zone)
   lengths = unicode.format_table(
     [
@@ -23,10 +33,10 @@ pub fn describe(found: Evaluation, readings: [Reading]) -> Text {
   spread = "{readings.size} points, with a swing of {swing_text(found.coverage)} (at most {max_swing} is accepted)"
   outer = contact_table("outer", found.outer_contacts, found, readings)
   inner = contact_table("inner", found.inner_contacts, found, readings)
-  "{lengths}\n{spread}\n{verdict(found, readings)}\n\n{outer}\n{inner}"
+  "{lengths}\n{spread}\n{certification(found, readings)}\n\n{outer}\n{inner}"
 }
 
-fn verdict(found: Evaluation, readings: [Reading]) -> Text {
+fn certification(found: Evaluation, readings: [Reading]) -> Text {
   if found.certificate is some(certificate) {
     lines = certificate.contacts.map(i => readings[i].line)
     return "certified by lines {lines[0]} (outer), {lines[1]} (inner), {lines[2]} (outer) and {lines[3]} (inner)"
