@@ -60,11 +60,60 @@ pub fn Direction.new(degrees: [u8]) -> Direction {
 
 // Returns the float that's nearest to the direction, counted from 0° up to 360°.
 pub fn Direction.degrees(self) -> F64 {
-  // Past these places, the number is still too small for any float.
-  places = at_most(@exponent.neg(), @units.magnitude.bit_length() + 400)
-  degree = ten_to(places)
+  degree = @units_per_degree()
   units = if @units.negative { @units.add(degree.mul_int(360)) } else { @units }
   units.divide_to_float(degree) else panic("a direction is finite")
+}
+
+// Returns which of `per_turn` equal sectors it's in, counting from 0°.
+pub fn Direction.sector(self, per_turn: Int) -> Int {
+  require per_turn > 0
+
+  turn = @units_per_degree().mul_int(360)
+  sector = @units.mul_int(per_turn).div_rounded(turn, :floor) else panic("a turn isn't zero")
+  (sector.to_int() else panic("a direction is within a turn")).floor_mod(per_turn)
+}
+
+// This stops short for an angle that would still be too small for any float.
+fn Direction.units_per_degree(self) -> Integer {
+  ten_to(at_most(@exponent.neg(), @units.magnitude.bit_length() + 400))
+}
+
+// Whether it comes before the other, going from -180° to 180°.
+pub fn Direction.is_below(self, other: Direction) -> Bool {
+  sign_of_sum([@times(1), other.times(-1)]) < 0
+}
+
+// Whether the other is at most 360 / `per_turn` degrees counterclockwise from it.
+pub fn Direction.reaches(self, other: Direction, per_turn: Int) -> Bool {
+  turns = Int(other.is_below(self))
+  rest = Term {
+    units: Integer.from_int(360 * (turns * per_turn - 1)),
+    exponent: Integer.from_int(0),
+  }
+
+  sign_of_sum([other.times(per_turn), @times(-per_turn), rest]) <= 0
+}
+
+// `units` times 10^exponent.
+type Term { units: Integer, exponent: Integer }
+
+fn Direction.times(self, factor: Int) -> Term {
+  Term { units: @units.mul_int(factor), exponent: @exponent }
+}
+
+// Adds the terms from the highest exponent down. The exponents may be too far apart to write out
+// the zeros between them, but past a few more places than any term has, only the sign matters.
+fn sign_of_sum(take terms: List<Term>) -> Int {
+  terms.sort_with((a, b) => a.exponent.compare(b.exponent) > 0)
+  enough = terms.sum(term => term.units.magnitude.bit_length())
+  var sum = terms[0].units
+  for i in 1..terms.size {
+    places = at_most(terms[i - 1].exponent.sub(terms[i].exponent), enough)
+    sum = sum.mul(ten_to(places)).add(terms[i].units)
+  }
+
+  sum.sign()
 }
 
 fn at_most(number: Integer, limit: Int) -> Int {
