@@ -30,6 +30,22 @@ pub data Evaluation {
   certificate: Certificate?,
 }
 
+// The zone holds every point, and neither circle is more than 1.1 steps from one. It's in whole
+// steps, so printing it rounds nothing. The contacts and any certificate are the zone's own.
+pub spec fn is_true_of_its_points(found: Evaluation) -> Bool {
+  (zone, points) = (found.zone, found.points)
+  every point in points { holds(zone, point) }
+    and any point in points { is_near(zone, :outer, point, 1100) }
+    and any point in points { is_near(zone, :inner, point, 1100) }
+    and zone.center.x % 1000 == 0
+    and zone.center.y % 1000 == 0
+    and zone.inner % 1000 == 0
+    and zone.outer % 1000 == 0
+    and lists_contacts(found.outer_contacts, zone, :outer, points, found.tolerance)
+    and lists_contacts(found.inner_contacts, zone, :inner, points, found.tolerance)
+    and if found.certificate is some(cited) { certifies(cited, zone, points, found.tolerance) }
+}
+
 pub fn evaluate(readings: [Reading], tolerance: Tolerance) -> Evaluation {
   // The points are the user's readings, in order, on the grid that fits the largest radius.
   claim if succeeds { result.points.size == readings.size }
@@ -49,36 +65,10 @@ pub fn evaluate(readings: [Reading], tolerance: Tolerance) -> Evaluation {
     result.tolerance == result.scale.ticks(tolerance).to_int_clamped(0, 4 * max_coordinate)
   }
 
-  claim if succeeds {
-    every point in result.points { holds(result.zone, point) }
-  }
+  claim if succeeds { is_true_of_its_points(result) }
 
-  // The center is the one that the search found, and neither circle is more than 1.1 steps from a
-  // point. That the search finds the best center is only tested.
+  // The center is the one that the search found. That it finds the best one is only tested.
   claim if succeeds { search.best_center(result.points) == result.zone.center }
-  claim if succeeds {
-    any point in result.points { is_near(result.zone, :outer, point, 1100) }
-      and any point in result.points { is_near(result.zone, :inner, point, 1100) }
-  }
-
-  // The zone is in whole steps, so printing it rounds nothing.
-  claim if succeeds {
-    result.zone.center.x % 1000 == 0
-      and result.zone.center.y % 1000 == 0
-      and result.zone.inner % 1000 == 0
-      and result.zone.outer % 1000 == 0
-  }
-
-  claim if succeeds {
-    lists_contacts(result.outer_contacts, result.zone, :outer, result.points, result.tolerance)
-      and lists_contacts(
-        result.inner_contacts, result.zone, :inner, result.points, result.tolerance,
-      )
-  }
-
-  claim if succeeds and result.certificate is some(found) {
-    certifies(found, result.zone, result.points, result.tolerance)
-  }
 
   // There's no result from fewer than 4 different angles. Telling two apart is only tested.
   claim if succeeds { different_angles(readings).size >= 4 }
@@ -114,24 +104,50 @@ pub fn evaluate(readings: [Reading], tolerance: Tolerance) -> Evaluation {
   if not measured.is_adequate() { fail Refusal.narrow_angles(measured) }
 
   (scale, points) = place(readings)
+
+  // No gap is as wide as the upper limit, so any larger tolerance has the same contacts.
+  fit(scale, points, scale.ticks(tolerance).to_int_clamped(0, 4 * max_coordinate))
+}
+
+// Finds the points' minimum zone, with its contacts and certificate.
+pub fn fit(scale: Scale, take points: List<Point>, tolerance: Length) -> Evaluation {
+  require points.size > 0
+
+  claim if succeeds {
+    result.scale == scale and result.points == points and result.tolerance == tolerance
+  }
+
+  claim if succeeds { is_true_of_its_points(result) }
+  claim if succeeds {
+    search.best_center(points) == result.zone.center
+      and identical(result.coverage, Coverage.around(result.zone.center, points))
+      and result.coverage.swing() <= 5.0
+  }
+
+  claim succeeds or fails :nearly_straight or fails :narrow_arc(_)
+  claim if fails :nearly_straight { search.best_center(points) is none }
+  claim if fails :narrow_arc(seen) {
+    search.best_center(points) is some(best)
+      and identical(seen, Coverage.around(best, points))
+      and not (seen.swing() <= 5.0)
+  }
+
   center = search.best_center(points) else fail Refusal.nearly_straight
 
   // An origin that's close to the part's wall sees even a short arc under a wide angle.
   coverage = Coverage.around(center, points)
   if not coverage.is_adequate() { fail Refusal.narrow_arc(coverage) }
 
-  // No gap is as wide as the upper limit, so any larger tolerance has the same contacts.
-  reach = scale.ticks(tolerance).to_int_clamped(0, 4 * max_coordinate)
   zone = Zone.around(center, points)
   Evaluation {
     scale,
     points,
-    tolerance: reach,
+    tolerance,
     zone,
     coverage,
-    outer_contacts: zone.contacts(:outer, points, reach),
-    inner_contacts: zone.contacts(:inner, points, reach),
-    certificate: certify(zone, points, reach),
+    outer_contacts: zone.contacts(:outer, points, tolerance),
+    inner_contacts: zone.contacts(:inner, points, tolerance),
+    certificate: certify(zone, points, tolerance),
   }
 }
 
