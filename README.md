@@ -37,11 +37,17 @@ The center is given from the measuring origin, with x toward 0° and y toward 90
 | 0 | Certified: four contacts alternate between the outer and inner circles, going around the center |
 | 1 | The zone is printed, but there are no four such contacts |
 | 2 | The command line or the file is wrong |
-| 3 | Refused, with the reason: there are fewer than 4 different angles, or the points are too poorly spread |
+| 3 | Refused, with the reason: there are fewer than 4 different angles, the points are too poorly spread, or they're too sparse to filter |
 | 4 | The report couldn't be written |
 | 5 | The part is over the limit, whether or not it's certified |
 
 ## Judging a part against its drawing
+For "round within 0.003, filtered at 50 undulations per revolution", add `--filter 50 --limit 0.003`. Each option also works alone.
+
+**`--filter N`**, for a whole number from 5 to 5000, smooths out dirt and roughness. Seen from the first zone's printed center, each point keeps its direction, and moves to the weighted mean of all the points' distances. A point that's D degrees away has the weight `exp(-(π × N × D / 360)² / ln 2)`, which halves a wave that comes N times in a turn. Every repeat counts, and nothing is filled in, so an arc or a part with a keyway can be filtered.
+
+The usual report is followed by `filtered at N undulations per revolution` and a report on the filtered points. Its tables give each reading's line, angle and radius from the file, and the filtered point's distance from the new center. Only the second certificate decides between exit codes 0 and 1. The file is refused if some reading has no different angle within 60/N degrees of its own, and the filtered points can be refused for their spread like any others. No refusal prints either zone.
+
 **`--limit L`** ends the output with `within the limit of L` or `over the limit of L`. Since circles are rounded outward, a part is within the limit if the last gap that's printed is at most L plus 4 in its last digit. So 0.0020000002 is within 0.002.
 
 ## Methods

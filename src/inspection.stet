@@ -1,31 +1,122 @@
-// Judges a part against its drawing.
-import ./evaluation { Evaluation, Tolerance, evaluate }
+// Judges a part against its drawing, which may give a filter and a limit.
+import ./coverage { Coverage }
+import ./evaluation { Evaluation, Refusal, Tolerance, evaluate, fit, is_true_of_its_points }
+import ./filter { filtered_points }
+import ./gaussian { Cutoff }
 import ./grid { ticks_per_step }
 import ./numerals { ten_to }
 import ./readings { Reading }
+import ./search
+import ./spacing { first_isolated_line }
+import ./zone { is_between_circles }
 
 pub type Limit = F64 where it.is_finite() and it > 0.0, "must be a number above zero"
+
+// To be filtered, each reading needs another angle within a sixth of the cutoff's wave.
+pub const readings_per_wave = 6
 
 // Rounding the center, and both circles outward, can add this much to a gap.
 const allowance = 4 * ticks_per_step
 
+pub data Filtered { cutoff: Cutoff, found: Evaluation }
 pub data Verdict { limit: Limit, is_within: Bool }
-pub data Inspection { measured: Evaluation, verdict: Verdict? }
+pub data Inspection { measured: Evaluation, filtered: Filtered?, verdict: Verdict? }
 
-pub fn inspect(readings: [Reading], tolerance: Tolerance, limit: Limit?) -> Inspection {
+pub type Refused =
+  | as_measured(Refusal)
+  | too_sparse(line: Int, Cutoff)
+  | as_filtered(Refusal, Cutoff)
+
+// The evaluation that's printed last, by which the part is judged.
+pub fn Inspection.last(self) -> read Evaluation {
+  if @filtered is some(filtered) { filtered.found } else { @measured }
+}
+
+pub fn inspect(
+  readings: [Reading],
+  tolerance: Tolerance,
+  cutoff: Cutoff?,
+  limit: Limit?,
+) -> Inspection {
+  // The readings are evaluated just as they would be with no options, and that refusal comes first.
   claim if succeeds { identical(result.measured, evaluate(readings, tolerance)) }
+  claim evaluate never failed or fails :as_measured(_)
+  claim if fails :as_measured(reason) {
+    any evaluate(_, _) failed given { identical(given, reason) }
+  }
 
-  // There's a verdict just if there's a limit, and it's about the zone that's printed.
+  // There's a second zone just if there's a filter.
+  claim if succeeds { result.filtered?.cutoff == cutoff }
+  claim if succeeds and result.filtered is some(filtered) {
+    identical(filtered.found, evaluate_filtered(readings, result.measured, filtered.cutoff))
+  }
+
+  claim if fails and cutoff is none { fails :as_measured(_) }
+
+  // There's a verdict just if there's a limit, and it's about the last zone.
   claim if succeeds { (result.verdict is none) == (limit is none) }
   claim if succeeds and result.verdict is some(verdict) {
     limit is some(given)
       and identical(verdict.limit, given)
-      and verdict.is_within == meets(result.measured, given)
+      and verdict.is_within == meets(result.last(), given)
   }
 
-  measured = evaluate(readings, tolerance)
-  verdict = limit.map(given => Verdict { limit: given, is_within: is_within(measured, given) })
-  Inspection { measured, verdict }
+  measured = evaluate(readings, tolerance) catch reason { fail Refused.as_measured(reason) }
+  var inspection = Inspection { measured, filtered: none, verdict: none }
+  if cutoff is some(given) {
+    found = evaluate_filtered(readings, inspection.measured, given)
+    inspection.filtered = Filtered { cutoff: given, found }
+  }
+
+  if limit is some(given) {
+    inspection.verdict = Verdict { limit: given, is_within: is_within(inspection.last(), given) }
+  }
+
+  inspection
+}
+
+fn evaluate_filtered(readings: [Reading], measured: Evaluation, cutoff: Cutoff) -> Evaluation {
+  require readings.size > 0
+
+  // The points are the filtered ones, with the same decimal places and tolerance as before. Working
+  // them out is only tested.
+  claim if succeeds {
+    result.points == filtered_points(readings, measured.scale, measured.zone.center, cutoff)
+      and result.points.size == readings.size
+      and result.scale == measured.scale
+      and result.tolerance == measured.tolerance
+  }
+
+  claim if succeeds { is_true_of_its_points(result) }
+  claim if succeeds {
+    search.best_center(result.points) == result.zone.center
+      and identical(result.coverage, Coverage.around(result.zone.center, result.points))
+      and result.coverage.swing() <= 5.0
+  }
+
+  // Each filtered point is in the first zone too. This is checked on every call.
+  claim if succeeds {
+    every point in result.points { is_between_circles(measured.zone, point) }
+  }
+
+  // Sparse readings are never smoothed. Finding them is only tested.
+  claim if succeeds { first_isolated_line(readings, 6 * cutoff) is none }
+  claim if fails :too_sparse(line, given) {
+    given == cutoff and first_isolated_line(readings, 6 * cutoff) == line
+  }
+
+  if first_isolated_line(readings, readings_per_wave * cutoff) is some(line) {
+    fail Refused.too_sparse(line, cutoff)
+  }
+
+  points = filtered_points(readings, measured.scale, measured.zone.center, cutoff)
+  if not points.all(point => measured.zone.contains(point)) {
+    panic("a mean of distances is between the least and the greatest")
+  }
+
+  fit(measured.scale, points, measured.tolerance) catch reason {
+    fail Refused.as_filtered(reason, cutoff)
+  }
 }
 
 // Whether the gap is at most the limit plus 4 in its last digit, with both as they're printed.

@@ -7,7 +7,7 @@ fn oval(depth: Int, unit: Int) -> List<Reading> {
 }
 
 fn passes(part: [Reading], limit: Limit) -> Bool {
-  (inspect(part, 1.0, limit).verdict else never).is_within
+  (inspect(part, 1.0, none, limit).verdict else never).is_within
 }
 
 type Unit = Int where -290 <= it <= 290

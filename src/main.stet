@@ -1,23 +1,25 @@
-// roundness FILE --tolerance T [--limit L]
+// roundness FILE --tolerance T [--filter N] [--limit L]
 import cli
 import io
 import ./evaluation { Tolerance }
+import ./gaussian { Cutoff }
 import ./inspection { Inspection, Limit, inspect, meets }
 import ./readings
 import ./report
 
 // Finds the thinnest ring that holds a part's measured points. Each line of FILE has an angle in
 // degrees and a radius. Exits with 0 if the result is certified, 1 if it isn't, 2 for bad input,
-// 3 if the angles are too few or too poorly spread, 4 if the report can't be written, and 5 if the
-// part is over the limit.
+// 3 if the angles are too few, too sparse or too poorly spread, 4 if the report can't be written,
+// and 5 if the part is over the limit.
 data Options {
   file: cli.FileOrDash,  // the measurements, or - for standard input
   tolerance: Tolerance,  // how near a circle a contact is, in the radii's unit
-  limit: Limit?,         // the widest gap that passes, in the radii's unit
+  filter: Cutoff?,  // add a zone that's filtered at N undulations per revolution, from 5 to 5000
+  limit: Limit?,  // the widest gap that passes, in the radii's unit
 }
 
 Options is cli.Cli {
-  file as "FILE", tolerance as "-t --tolerance T", limit as "--limit L"
+  file as "FILE", tolerance as "-t --tolerance T", filter as "--filter N", limit as "--limit L"
 }
 
 table Exit      | code: u8 {
@@ -35,16 +37,18 @@ fn main() -> u8 {
     any io.Reader.read_all(_, _) returned all { bytes == all }
   }
 
-  claim before inspect(given, tolerance, limit) {
+  claim before inspect(given, tolerance, cutoff, limit) {
     any readings.parse(_) returned parsed { identical(given, parsed) }
       and any cli.read<Options>(_, _, _, _, _) returned asked {
-        identical(tolerance, asked.tolerance) and identical(limit, asked.limit)
+        identical(tolerance, asked.tolerance)
+          and cutoff == asked.filter
+          and identical(limit, asked.limit)
       }
   }
 
   // The only report is of that inspection, so there's none after a refusal.
   claim before report.describe(described, given) {
-    any inspect(inspected, _, _) returned answer {
+    any inspect(inspected, _, _, _) returned answer {
       identical(described, answer) and identical(given, inspected)
     }
   }
@@ -55,19 +59,19 @@ fn main() -> u8 {
 
   claim never uses Stdout except [cli.read, cli.report, io.write_stdout]
 
-  // Once the command line is accepted, exit code 0 means that a certified report was written,
-  // and that the part is within any limit.
+  // Once the command line is accepted, exit code 0 means that the report was written, and that its
+  // last zone is certified and within any limit.
   claim if result == 0 {
     cli.read<Options> failed _
-      or (io.write_stdout returned _ and any inspect(_, _, limit) returned answer {
-        answer.measured.certificate is not none
-          and if limit is some(given) { meets(answer.measured, given) }
+      or (io.write_stdout returned _ and any inspect(_, _, _, limit) returned answer {
+        answer.last().certificate is not none
+          and if limit is some(given) { meets(answer.last(), given) }
       })
   }
 
   // A written report exits with 5 just if the part is over the limit.
-  claim not (io.write_stdout returned _) or any inspect(_, _, limit) returned answer {
-    (result == 5) == (limit is some(given) and not meets(answer.measured, given))
+  claim not (io.write_stdout returned _) or any inspect(_, _, _, limit) returned answer {
+    (result == 5) == (limit is some(given) and not meets(answer.last(), given))
   }
 
   // A refusal is explained, and has its own exit code.
@@ -82,7 +86,7 @@ fn main() -> u8 {
     return io.report(Exit.bad_input.code, "roundness: line {e.line}: {e.problem.message}")
   }
 
-  found = inspect(measured, options.tolerance, options.limit) catch refusal {
+  found = inspect(measured, options.tolerance, options.filter, options.limit) catch refusal {
     io.print_error("roundness: refused: {report.explain(refusal, measured)}")
     return Exit.refused.code
   }
@@ -96,5 +100,5 @@ fn main() -> u8 {
 
 fn outcome(found: Inspection) -> Exit {
   if found.verdict is some(verdict) and not verdict.is_within { return :over_limit }
-  if found.measured.certificate is none { :not_certified } else { :certified }
+  if found.last().certificate is none { :not_certified } else { :certified }
 }

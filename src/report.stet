@@ -2,8 +2,9 @@
 import unicode
 import ./coverage { Coverage, max_swing }
 import ./evaluation { Evaluation, Refusal, min_angles }
+import ./gaussian { Cutoff }
 import ./grid { ticks_per_step }
-import ./inspection { Inspection }
+import ./inspection { Inspection, Refused, readings_per_wave }
 import ./readings { Reading }
 
 // Rounding the center and then a radius can leave a true contact 2.6 steps from its circle.
@@ -11,12 +12,19 @@ const finest_tolerance = 3 * ticks_per_step
 
 pub fn describe(inspection: Inspection, readings: [Reading]) -> Text {
   var text = describe_zone(inspection.measured, readings)
+  if inspection.filtered is some(filtered) {
+    text.add("\n{filter_name(filtered.cutoff)}\n\n")
+    text.add(describe_zone(filtered.found, readings))
+  }
+
   if inspection.verdict is some(verdict) {
     text.add("\n{if verdict.is_within { "within" } else { "over" }} the limit of {verdict.limit}\n")
   }
 
   text
 }
+
+fn filter_name(cutoff: Cutoff) -> Text { "filtered at {cutoff} undulations per revolution" }
 
 fn describe_zone(found: Evaluation, readings: [Reading]) -> Text {
   (scale, zone) = (found.scale, found.zone)
@@ -67,7 +75,24 @@ fn contact_table(circle: Str, contacts: [Int], found: Evaluation, readings: [Rea
   heading + unicode.format_table(rows, [:right, :right, :right, :right])
 }
 
-pub fn explain(refusal: Refusal, readings: [Reading]) -> Text {
+pub fn explain(refused: Refused, readings: [Reading]) -> Text {
+  match refused {
+    :as_measured(refusal) => explain_refusal(refusal, readings)
+    :too_sparse(line, cutoff) => explain_spacing(line, cutoff)
+    :as_filtered(refusal, cutoff) =>
+      "after the points were {filter_name(cutoff)}:\n{explain_refusal(refusal, readings)}"
+  }
+}
+
+// The spacing is rounded down, so that it's always enough.
+fn explain_spacing(line: Int, cutoff: Cutoff) -> Text {
+  spacing = F64.from_decimal(360_000_000 / (readings_per_wave * cutoff), -6)
+  "the readings are too sparse for --filter {cutoff}.\n"
+    + "Each needs a different angle within {spacing} degrees of its own, and line {line} has none.\n"
+    + "Measure at more angles, or filter at a lower N."
+}
+
+fn explain_refusal(refusal: Refusal, readings: [Reading]) -> Text {
   advice = "Measure at more angles, spread around the part."
   match refusal {
     :too_few_angles(count) => "it takes at least {min_angles} different angles to show any error of form, and the file has {count}.\n{advice}"

@@ -28,10 +28,9 @@ pub fn first_isolated_line(readings: [Reading], per_turn: Int) -> Int? {
   for at, sector in sectors {
     if sector.low != sector.high { continue }
 
-    before = sectors.get((at - 1).floor_mod(per_turn))
-    after = sectors.get((at + 1).floor_mod(per_turn))
-    if before is some(other) and other.high.reaches(sector.low, per_turn) { continue }
-    if after is some(other) and sector.high.reaches(other.low, per_turn) { continue }
+    (before, after) = ((at - 1).floor_mod(per_turn), (at + 1).floor_mod(per_turn))
+    if sectors.get(before) is some(other) and other.high.reaches(sector.low, per_turn) { continue }
+    if sectors.get(after) is some(other) and sector.high.reaches(other.low, per_turn) { continue }
     return sector.first_line
   }
 

@@ -50,6 +50,17 @@ pub fn Zone.around(center: Point, points: [Point]) -> Zone {
 
 pub fn Zone.gap(self) -> Int { @outer - @inner }
 
+// Like `holds`, but with no clearance.
+pub spec fn is_between_circles(zone: Zone, point: Point) -> Bool {
+  zone.inner * zone.inner <= exact_square(point, zone.center) <= zone.outer * zone.outer
+}
+
+pub fn Zone.contains(self, point: Point) -> Bool {
+  claim result == is_between_circles(self, point)
+
+  squared(@inner) <= point.squared_distance(@center) <= squared(@outer)
+}
+
 pub fn Zone.touches(self, circle: Circle, point: Point, tolerance: Length) -> Bool {
   claim result == is_near(self, circle, point, tolerance)
 
