@@ -1,5 +1,6 @@
 // These tests run the real main on a simulated machine.
 import big { Integer }
+import math { pi }
 import random
 import server/scenarios { CommandResult, run_command, start_command }
 
@@ -154,8 +155,7 @@ test "the report is true of the file, line by line" (seed: u32) with scenarios {
     expect result.exit_code == 0 and result.stderr == ""
 
     top = result.stdout.lines()
-    [x, y, outer, inner, gap] =
-      top[..5].map(row => number(row.words().last() else never)) else never
+    PrintedZone { x, y, outer, inner, gap } = printed_zone(result.stdout)
     expect gap.is_near(outer - inner, size * 1e-14)
     expect top[6].starts_with("{count} points,")
 
@@ -700,5 +700,97 @@ test "a filter is a whole number from 5 to 5000" with scenarios {
   with_tool(() => {
     result = run_command("- -t 0.000001 --filter {cutoff}", input: unpacked(specked))
     expect result.exit_code == 2 and result.stdout == "" and result.stderr.contains("--filter")
+  })
+}
+
+data PrintedZone { x: F64, y: F64, outer: F64, inner: F64, gap: F64 }
+
+fn printed_zone(report: Str) -> PrintedZone {
+  [x, y, outer, inner, gap] =
+    report.lines()[..5].map(row => number(row.words().last() else never)) else never
+  PrintedZone { x, y, outer, inner, gap }
+}
+
+fn PrintedZone.distance(self, point: (F64, F64)) -> F64 { (point.0 - @x).hypot(point.1 - @y) }
+
+// Works out the filtered points from the printed center, in the ticket's own words.
+fn filtered_by_hand(rows: [(F64, F64)], zone: PrintedZone, cutoff: Int) -> List<(F64, F64)> {
+  seen = rows.map(((angle, radius)) => {
+    (x, y) = (radius * angle.to_radians().cos(), radius * angle.to_radians().sin())
+    ((y - zone.y).atan2(x - zone.x), zone.distance((x, y)))
+  })
+
+  seen.map(((direction, _)) => {
+    weights = seen.map(other => {
+      apart = (other.0 - direction).abs().to_degrees()
+      (-(pi * F64(cutoff) * min(apart, 360.0 - apart) / 360.0).powi(2) / 2.0.ln()).exp()
+    })
+
+    mean = List.filled_by(seen.size, i => weights[i] * seen[i].1).sum() / weights.sum()
+    (zone.x + mean * direction.cos(), zone.y + mean * direction.sin())
+  })
+}
+
+// A whole part or an arc, off center, with noise, a speck and repeats, in no order.
+fn rough_part(cutoff: Int, edit rng: random.Rng) -> List<(F64, F64)> {
+  (spacing, arc) = (59 / cutoff, rng.choice([360, 360, 200]) else never)
+  (offset, noise) = (rng.choice([0.0, 0.04, 3.0]) else never, rng.choice([0.0, 0.002]) else never)
+  var angles = List.filled_by(arc / spacing, i => i * spacing - 100)
+  for _ in 0..rng.below(9) { angles.push((rng.choice(angles) else never) + 360) }
+  rng.shuffle(edit angles)
+
+  var rows = angles.map(degrees => {
+    angle = F64(degrees).to_radians()
+    radius = offset * angle.cos() + (625.0 - (offset * angle.sin()).powi(2)).sqrt()
+    (F64(degrees), radius + noise * rng.float())
+  })
+
+  rows[0].1 += rng.choice([0.0, 0.02, -2.0]) else never
+  rows
+}
+
+test "the second report is true of the filtered points, and decides the exit code" (seed: u32)
+    with scenarios {
+  var rng = random.new(seed)
+  cutoff = rng.between(5, 14)
+  rows = rough_part(cutoff, edit rng)
+  file = rows.map(row => "{row.0} {row.1}\n").join("")
+
+  // The finest tolerance often certifies just one of the zones.
+  tolerance = rng.choice([1.2e-10, 1e-6, 1.0]) else never
+  limit = rng.choice([1e-4, 0.001, 0.01]) else never
+  with_tool(() => {
+    result = run_command("- -t {tolerance} --filter {cutoff} --limit {limit}", input: file)
+    (first, some(second)) =
+      result.stdout.cut_text("\nfiltered at {cutoff} undulations per revolution\n\n") else never
+    expect first == run_command("- -t {tolerance}", input: file).stdout
+
+    (before, after) = (printed_zone(first), printed_zone(second))
+    expect after.gap < before.gap + 4.5e-10
+
+    points = filtered_by_hand(rows, before, cutoff)
+    for zone in [before, after] {
+      expect points.all(point => zone.inner < zone.distance(point) < zone.outer)
+    }
+
+    is_certified = second.contains("\ncertified by")
+    expect is_certified or tolerance < 3e-10
+    expect result.exit_code == if after.gap > limit + 4.5e-10 { 5 } else { u8(not is_certified) }
+    if not is_certified { return }
+
+    cited = second.lines()[7].words().filter_map(word => word.to_int())
+    expect Set.of(cited.map(line => points[line - 1].0.bits())).size == 4
+    for (circle, edge) in [("outer", after.outer), ("inner", after.inner)] {
+      listed = contact_rows(second, circle)
+      for i, point in points {
+        clearance = (after.distance(point) - edge).abs()
+        row = listed.first_where(words => words[0] == "{i + 1}")
+        expect (row is not none) == (clearance <= tolerance) or clearance.is_near(tolerance, 1e-12)
+        if row is some(words) {
+          expect (number(words[1]), number(words[2])) == rows[i]
+          expect number(words[3]).is_near(after.distance(point), 0.51e-10)
+        }
+      }
+    }
   })
 }
