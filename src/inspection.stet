@@ -1,4 +1,5 @@
 // Judges a part against its drawing, which may give a filter and a limit.
+import big
 import ./coverage { Coverage }
 import ./evaluation { Evaluation, Refusal, Tolerance, evaluate, fit, is_true_of_its_points }
 import ./filter { filtered_points }
@@ -123,8 +124,8 @@ fn evaluate_filtered(readings: [Reading], measured: Evaluation, cutoff: Cutoff) 
 pub spec fn meets(found: Evaluation, limit: F64) -> Bool {
   limit.decimal_digits() is some((digits, exponent))
     and (found.zone.outer - found.zone.inner - 4000)
-        * 10.power(max(found.scale.exponent - exponent, 0))
-      <= digits * 10.power(max(exponent - found.scale.exponent, 0))
+        * big.power(10, max(found.scale.exponent - exponent, 0))
+      <= digits * big.power(10, max(exponent - found.scale.exponent, 0))
 }
 
 // This compares decimal digits, since a float could round a part that's just over to the limit.

@@ -6,7 +6,6 @@ import big { Integer }
 pub type Numeral { is_negative: Bool, digits: List<u8>, exponent: Integer }
 
 const exponent_marks = ascii_set("eE")
-const padding = ascii_set("+-.0")
 
 // The text has to be one that `to_float` accepts.
 pub fn Numeral.new(text: [u8]) -> Numeral {
@@ -28,7 +27,8 @@ fn integer(text: [u8]) -> Integer {
 // Whether it has over 15 significant digits, which a float may not hold. This builds no Numeral, so
 // it's quick enough for every reading.
 pub fn is_long(text: [u8]) -> Bool {
-  text.cut_in(exponent_marks).0.trim_chars(padding).count(byte => byte.is_digit()) > 15
+  text.size > 15
+    and text.cut_in(exponent_marks).0.filter(byte => byte.is_digit()).trim_chars("0").size > 15
 }
 
 pub fn Numeral.is_positive(self) -> Bool { not @is_negative and not @digits.is_empty() }

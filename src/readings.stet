@@ -104,6 +104,10 @@ fn parse_angle(field: [u8]) -> Degrees? { Degrees.of(try field.to_float()) }
 // Here and for the radius, the float only clears ordinary numbers quickly. The digits decide, since
 // a number on either side of a limit can round to the limit itself.
 fn is_long_angle(field: [u8], rounded: F64) -> Bool {
+  claim if result {
+    not (rounded.abs() < 10_000.0) and significant_digits(field) > 15
+  }
+
   if rounded.abs() < 1e4 { return false }
 
   is_long(field) and not Numeral(field).is_within_ten_to(4)
