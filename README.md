@@ -61,6 +61,8 @@ The usual report is followed by `filtered at N undulations per revolution` and a
 
 A mistyped radius can cause a refusal even if the angles are well spread, by drawing the best center far away or making a straight band fit best. So those two refusals give the smallest and the largest radius, each with the first line that has it. No reading is ever left out.
 
+**The filter** is a fast Gauss transform. It sums a short series for each narrow sector of the circle, so its time doesn't depend on how many points each mean takes in. A million points take 5 to 15 seconds at any N. It leaves out only weights below 1e-27. Directions are held to about 16 digits, which is plenty for a round part. But if N is in the thousands and neighboring radii differ by a tenth or more, a filtered point can be off by 1 or 2 in the last digit. The spacing that the filter needs is checked exactly, by all the digits that you wrote.
+
 ## What's proved and what's tested
 The readings are first rounded to a grid, whose *ticks* are 1,000 times finer than the last printed digit. The proofs about distances and directions are about the points on that grid. None of them rules out a crash, or a search that doesn't end.
 
@@ -75,16 +77,22 @@ The readings are first rounded to a grid, whose *ticks* are 1,000 times finer th
 - A certificate's four contacts lie in four different directions, and alternate between the circles going around the center. They still would if each were moved by 3 ticks in x and y. Their order is checked on every run, and it's that check which is proved.
 - The readings have at least 4 different angles, and the swing that was worked out is at most 5, both for the file's angles and as seen from the center.
 
-**A refusal** happens only for its stated reason: fewer than 4 different angles, a swing that isn't at most 5, or a search that found no center on the grid. The first of those comes before the others, and has the right count. A refusal exits with 3, and no zone is printed.
+**The filtered result** is there just if you gave a filter, and leaves the first result as it was. It has one point for each reading, on the same grid and with the same tolerance. All that's said above of the zone, the contacts, the certificate and the swing from the center holds for those points too. That each of them also lies in the first zone is checked on every run. Working out the points is only tested.
 
-**The command** evaluates all the readings that it read, with the tolerance that you gave, and writes no report but that one's. Once its command line is accepted, it exits with 0 only if there's a certificate and the report was written.
+**The verdict** is there just if you gave a limit. It's "within" exactly when the last zone's gap is at most the limit plus 4 in its last digit.
+
+**A refusal** happens only for its stated reason: fewer than 4 different angles, a swing that isn't at most 5, a search that found no center on the grid or, with a filter, a reading that was found to have no other angle near it. The first of those comes before the others, and has the right count. The file's own refusals come before the filter's. A refusal exits with 3, and no zone is printed.
+
+**The command** evaluates all the readings that it read, with the tolerance, filter and limit that you gave, and writes no report but that one's. Once its command line is accepted, it exits with 0 only if the report was written, and its last zone is certified and within any limit. A report that's written exits with 5 just if the part is over the limit.
 
 ### Only tested
 - **That no other center gives a thinner zone,** beyond about 4 in the last digit, and that the search finds no center only when the best one is off the grid. On up to 10 points, it's compared with trying every candidate center, in integers of any size. It's also compared with a downhill search, on up to 400 points with wild readings among them, and with planted answers on up to about 100.
 - **That the grid is true to the readings.** A point is within 3 ticks of a 30-digit calculation, in x and y, however long its numbers are, and the zone leaves it 100. A tolerance reaches exactly as far as it should, in any unit.
 - **That an angle that's too long is refused,** and that the limits on an angle and a radius go by the digits as they were written.
 - **Whether two angles are the same.** It's compared with whole numbers of any size, on angles of up to 400 decimal places.
+- **Working out the filtered points,** which is compared with weighing every pair by the formula, and **that filtering never widens the gap** by more than 4 in the last digit.
+- **Finding a reading that has no other angle near it.** It's compared with trying every pair, in whole numbers of any size.
 - **Working out the swing.** It's compared with trying every direction, and so is the choice between a zone and a refusal. Small errors are added to a perfect part's readings, to see that the center stays put.
 - **That a certificate is found whenever there is one** whose directions are clearly apart, and that of centers that tie, the search picks one that has it.
-- **The report's text,** and the wording of the messages, including the range of the radii in a refusal. The printed zone, contacts and certificate are read back and checked against generated files, and the zone against a million points too.
-- **The rest of the command:** that it opens the file that you named, takes a heading only before the readings and only for degrees, and gives the other exit codes, such as 2 for a wrong command line.
+- **The report's text,** and the wording of the messages, including the range of the radii in a refusal. The printed zone, contacts and certificate are read back and checked against generated files, with and without a filter, and the first zone against a million points too.
+- **The rest of the command:** that it opens the file that you named, takes a heading only before the readings and only for degrees, and gives the other exit codes, such as 1 for a last zone that isn't certified and 2 for a wrong command line.

@@ -30,6 +30,9 @@ pub type Refused =
 
 // The evaluation that's printed last, by which the part is judged.
 pub fn Inspection.last(self) -> read Evaluation {
+  claim if @filtered is none { identical(result, @measured) }
+  claim if @filtered is some(second) { identical(result, second.found) }
+
   if @filtered is some(filtered) { filtered.found } else { @measured }
 }
 
@@ -52,7 +55,8 @@ pub fn inspect(
     identical(filtered.found, evaluate_filtered(readings, result.measured, filtered.cutoff))
   }
 
-  claim if fails and cutoff is none { fails :as_measured(_) }
+  // Any other refusal is the filter's.
+  claim succeeds or fails :as_measured(_) or (cutoff is not none and evaluate_filtered failed _)
 
   // There's a verdict just if there's a limit, and it's about the last zone.
   claim if succeeds { (result.verdict is none) == (limit is none) }
@@ -104,6 +108,12 @@ fn evaluate_filtered(readings: [Reading], measured: Evaluation, cutoff: Cutoff) 
   claim if succeeds { first_isolated_line(readings, 6 * cutoff) is none }
   claim if fails :too_sparse(line, given) {
     given == cutoff and first_isolated_line(readings, 6 * cutoff) == line
+  }
+
+  // The only other refusal is the one that the filtered points get.
+  claim succeeds or fails :too_sparse(_, _) or fails :as_filtered(_, _)
+  claim if fails :as_filtered(reason, given) {
+    given == cutoff and any fit(_, _, _) failed refusal { identical(refusal, reason) }
   }
 
   if first_isolated_line(readings, readings_per_wave * cutoff) is some(line) {
