@@ -61,7 +61,7 @@ The usual report is followed by `filtered at N undulations per revolution` and a
 
 A mistyped radius can cause a refusal even if the angles are well spread, by drawing the best center far away or making a straight band fit best. So those two refusals give the smallest and the largest radius, each with the first line that has it. No reading is ever left out.
 
-**The filter** is a fast Gauss transform. It sums a short series for each narrow sector of the circle, so its time doesn't depend on how many points each mean takes in. A million points take 5 to 15 seconds at any N. It leaves out only weights below 1e-27. Directions are held to about 16 digits, which is plenty for a round part. But if N is in the thousands and neighboring radii differ by a tenth or more, a filtered point can be off by 1 or 2 in the last digit. The spacing that the filter needs is checked exactly, by all the digits that you wrote.
+**The filter** is a fast Gauss transform. It sums a short series for each narrow sector of the circle, so its time doesn't depend on how many points each mean takes in. A million points take 5 to 10 seconds at any N. It leaves out only weights below 1e-27. Directions are worked out to 17 or 18 digits, since a high N magnifies their rounding. The spacing that the filter needs is checked exactly, by all the digits that you wrote.
 
 ## What's proved and what's tested
 The readings are first rounded to a grid, whose *ticks* are 1,000 times finer than the last printed digit. The proofs about distances and directions are about the points on that grid. None of them rules out a crash, or a search that doesn't end.
@@ -90,7 +90,7 @@ The readings are first rounded to a grid, whose *ticks* are 1,000 times finer th
 - **That the grid is true to the readings.** A point is within 3 ticks of a 30-digit calculation, in x and y, however long its numbers are, and the zone leaves it 100. A tolerance reaches exactly as far as it should, in any unit.
 - **That an angle that's too long is refused,** and that the limits on an angle and a radius go by the digits as they were written.
 - **Whether two angles are the same.** It's compared with whole numbers of any size, on angles of up to 400 decimal places.
-- **Working out the filtered points,** which is compared with weighing every pair by the formula, and **that filtering never widens the gap** by more than 4 in the last digit.
+- **Working out the filtered points,** which is compared with weighing every pair by the formula, and on one hard case with a 40-digit calculation, and **that filtering never widens the gap** by more than 4 in the last digit.
 - **Finding a reading that has no other angle near it.** It's compared with trying every pair, in whole numbers of any size.
 - **Working out the swing.** It's compared with trying every direction, and so is the choice between a zone and a refusal. Small errors are added to a perfect part's readings, to see that the center stays put.
 - **That a certificate is found whenever there is one** whose directions are clearly apart, and that of centers that tie, the search picks one that has it.

@@ -51,3 +51,27 @@ test "a filtered point may be beyond the largest radius" {
   points = filtered_points(parsed("0 9.9\n" + "10 9.9\n".repeat(100)), scale, center, 5)
   expect points[0].x > 1_000_000_000_000_000
 }
+
+// These are 0.011° apart from the center. The answers come from a calculation to 40 digits. The
+// two near the center have bearings that are off by up to 2e-17 radians, which moves a mean by 14
+// ticks. A zone clears its points by 100.
+test "radii that jump are filtered to within 20 ticks, even at the highest cutoff" {
+  file = """
+    299.745660 9.831334
+    295.725144 2.338883
+    299.751757 9.731287
+    294.297824 1.841563
+    299.757524 9.631240
+    """
+  exact = [
+    (340_917_163_669_753, -609_167_466_137_166),
+    (306_170_098_161_536, -551_153_291_888_301),
+    (292_080_951_346_394, -527_540_168_536_054),
+    (296_938_457_259_059, -535_438_972_045_778),
+    (327_817_031_280_230, -586_561_917_190_424),
+  ]
+  center = Point { x: 50_000_000_000_000, y: -125_000_000_000_000 }
+  for i, point in filtered_points(parsed(file), scale, center, 5000) {
+    expect (point.x - exact[i].0).abs() <= 20 and (point.y - exact[i].1).abs() <= 20
+  }
+}

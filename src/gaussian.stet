@@ -7,16 +7,16 @@
 //
 // So a cell needs only the sums of its samples' coefficients, however many samples it has.
 import math { pi }
+import ./bearings { turn }
 
 // The filter halves a wave that comes this many times in a turn.
 pub type Cutoff = Int where 5 <= it <= 5000, "must be a whole number from 5 to 5000"
 
-pub data Sample { degrees: F64, value: F64 }
+pub data Sample { bearing: Int, value: F64 }
 
-// A cell is 45 / cutoff degrees wide, which is 0.47 of the Gaussian's width.
-const cell_span = 45.0
+// A cell is an eighth of the cutoff's wave, which is 0.47 of the Gaussian's width.
 const cells_per_wave = 8
-const widths_per_span = pi / 360.0 / 2.0.ln().sqrt()
+const cell_width = pi / F64(cells_per_wave) / 2.0.ln().sqrt()
 
 // A sample that's more cells away has a weight below 1e-27, beside a sample's own weight of 1. Even
 // at the lowest cutoff this is under half a turn, so each cell is reached the shorter way round.
@@ -53,8 +53,7 @@ pub fn smooth(samples: [Sample], cutoff: Cutoff) -> List<F64> {
   per_turn = cells_per_wave * cutoff
   var cells = Map<Int, Cell>()
   for sample in samples {
-    home = nearest_cell(sample, cutoff)
-    u = offset(sample, home, cutoff)
+    (home, u) = locate(sample, per_turn)
     edit cell = cells.get_or_insert_by(home.floor_mod(per_turn), () => Cell {})
     var coefficient = (-u * u).exp()
     for k in 0..terms {
@@ -65,11 +64,11 @@ pub fn smooth(samples: [Sample], cutoff: Cutoff) -> List<F64> {
   }
 
   samples.map(sample => {
-    home = nearest_cell(sample, cutoff)
+    (home, u) = locate(sample, per_turn)
     var weights = 0.0, values = 0.0
     for at in home - reach..=home + reach {
       cell = cells.get(at.floor_mod(per_turn)) else continue
-      t = offset(sample, at, cutoff)
+      t = u + F64(home - at) * cell_width
       falloff = (-t * t).exp()
       weights += falloff * cell.weights.at(t)
       values += falloff * cell.values.at(t)
@@ -79,12 +78,9 @@ pub fn smooth(samples: [Sample], cutoff: Cutoff) -> List<F64> {
   })
 }
 
-fn nearest_cell(sample: Sample, cutoff: Cutoff) -> Int {
-  (sample.degrees * F64(cutoff) / cell_span).round().to_int() else panic("a direction is finite")
-}
-
-// Returns how far the sample is from the cell's middle, in the Gaussian's widths. The product isn't
-// rounded before the subtraction, which would lose four digits at the highest cutoff.
-fn offset(sample: Sample, cell: Int, cutoff: Cutoff) -> F64 {
-  sample.degrees.mul_add(F64(cutoff), -cell_span * F64(cell)) * widths_per_span
+// Returns the sample's cell, and how far it is from that cell's middle, in the Gaussian's widths.
+fn locate(sample: Sample, per_turn: Int) -> (Int, F64) {
+  position = i128(sample.bearing) * per_turn
+  cell = (position + turn / 2).floor_div(turn)
+  (Int(cell), F64(position - cell * turn) / F64(turn) * cell_width)
 }
