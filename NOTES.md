@@ -1,7 +1,7 @@
 # Notes
 
 ## Open questions about the spec
-- **Is the swing of the filtered points also to be judged from the measuring origin?** We judge it only from their own center. The tests of the file's angles, for four different ones and for their swing, aren't repeated, since the filtered points stand for the same readings.
+- **May `--decimals` cost a part its certificate?** We let it, since rules 1, 3 and 4 are about the circles as they're printed. With a tolerance below 3 in the last place, such as `-t 0.0001 --decimals 4`, a true contact can be too far from the shortened circle. The report then says so, and exits with 1 where it would have exited with 0. Keeping the full report's contacts instead would mean changing rule 3.
 
 ## Rules that must always hold
 1. Every point that I measured lies in the zone as it's printed, by its numbers as I wrote them and its true distance from the printed center.
@@ -12,9 +12,10 @@
 6. No line of my file is silently dropped or misread.
 7. I never get a zone from fewer than 4 different angles.
 8. Every filtered point lies in both zones. So filtering never widens the gap, apart from rounding.
-9. Given a limit, a report exits with 0 only if its last zone is certified and within that limit.
+9. Given a limit, a report exits with 0 only if its last zone is certified and within that limit, going by the gap with all of its digits.
+10. `--decimals` never changes whether a part is within its limit or over it.
 
-With a filter, rule 1 is about the first zone. Rules 2 to 5 hold for the filtered points and their zone as well.
+With a filter, rule 1 is about the first zone. Rules 2 to 5 hold for the filtered points and their zone as well. With `--decimals`, rules 1 to 4 and 8 hold for the shortened numbers.
 
 ## Other rules
 - The tolerance is required and must be above zero, since no default suits every unit. It never changes the zone.
@@ -35,9 +36,15 @@ With a filter, rule 1 is about the first zone. Rules 2 to 5 hold for the filtere
 - The certificate names its four contacts counterclockwise, starting with an outer one.
 - If several centers tie for the thinnest zone, just one is reported, by choice one that can be certified.
 - If a straight band, or a ring with a very distant center, holds the points more tightly than any ring near them, they're refused.
-- `--filter N` takes a whole number from 5 to 5000. Each filtered point keeps its direction from the first zone's printed center. Its distance is the mean of all the points' distances, weighted by exp(-(π × N × D / 360)² / ln 2) for a direction that's D degrees away. Repeats count, and nothing is filled in.
+- `--filter N` takes a whole number from 5 to 5000. Each filtered point keeps its direction from the first zone's center, as it's printed without `--decimals`. Its distance is the mean of all the points' distances, weighted by exp(-(π × N × D / 360)² / ln 2) for a direction that's D degrees away. Repeats count, and nothing is filled in.
 - A file is too sparse to filter if some reading has no different angle within 60/N degrees, going by every digit that was written, less whole turns. Exactly 60/N is near enough. The other refusals of the file come first.
 - That refusal names the first such line. It rounds the spacing down to 6 decimal places, so that the spacing it asks for is always enough.
+- The swing of the filtered points is judged only from their own center. The tests of the file's angles, for four different ones and for their swing, aren't repeated.
 - A refusal of the filtered points says that they were filtered. The range of radii that it gives is the file's.
-- `--limit L` judges the last gap that's printed, which is within the limit if it's at most L plus 4 in its last digit. A part that's over exits with 5, certified or not, unless the output is lost.
+- `--limit L` judges the last gap, as it's printed without `--decimals`, which is within the limit if it's at most L plus 4 in its last digit. A part that's over exits with 5, certified or not, unless the output is lost.
 - That last digit is the 12th significant digit of the largest radius, even where a radius of 1e12 or more has zeros printed after it.
+- `--decimals D` takes a whole number from 0 to 12. It gives the center, the radii, the gap and the tables' distances to exactly D places, in both reports, unless they'd have D or fewer anyway. Zeros at the end are kept, there's no point if D is 0, and zero has no minus sign. The gap is the printed outer radius less the printed inner one.
+- It shortens no other number, and changes no filtered point, swing or refusal.
+- The shortened center is the full one rounded to the nearest, with a half going away from zero. The circles are drawn again around it, and rounded away from the points, even from one that would lie just on them. So radii of 25 and 25.002 give 24.9999 and 25.0021 at 4 places, and a part that's far smaller than the last place gets radii of 0 and 1 in that place.
+- The contacts, their distances and the certificate are those of the shortened zone, and that certificate decides between exit codes 0 and 1.
+- With a filter, the first shortened zone is drawn around the filtered points too, for rule 8. Rarely, that moves one of its circles out by 1 in the last place.
