@@ -2,6 +2,7 @@
 //
 // The grid's unit is the tick, which is the 15th significant digit of the largest radius. Results
 // are printed in steps of 1,000 ticks, so that rounding to the grid stays far below the last digit.
+// A shortened report has longer steps.
 
 pub const ticks_per_step = 1000
 pub const max_radius = 1_000_000_000_000_000
@@ -12,6 +13,11 @@ pub const max_coordinate = 100 * max_radius
 // Putting a reading on the grid moves each of its coordinates by at most this many ticks.
 pub const max_drift = 3
 
+// A step that would be longer than this is cut down to it, so that it fits on the grid. Either one
+// dwarfs the part, whose zone then runs from 0 to 1 step around the origin.
+pub const max_step = max_coordinate
+
+pub type Step = Int where ticks_per_step <= it <= max_step
 pub type Coordinate = Int where -max_coordinate <= it <= max_coordinate
 pub type Length = Int where 0 <= it <= 4 * max_coordinate
 pub data Point { x: Coordinate, y: Coordinate }
@@ -44,12 +50,31 @@ pub fn Point.distance(self, other: Point) -> Length {
   low
 }
 
-// Converts between ticks and the file's own unit. A tick is 10^exponent of those.
-pub type Scale { pub readonly exponent: Int }
+// Converts between ticks and the file's own unit. A tick is 10^exponent of those. A step is
+// printed as 1 in the last of `places` decimal places, which is negative for tens, hundreds and so
+// on.
+pub type Scale { pub readonly exponent: Int, pub readonly step: Step, pub readonly places: Int }
 
 pub fn Scale.fitting(largest_radius: F64) -> Scale {
   (digits, exponent) = largest_radius.decimal_digits() else panic("a radius is finite")
-  Scale { exponent: "{digits}".size + exponent - 15 }
+  tick = "{digits}".size + exponent - 15
+  Scale { exponent: tick, step: ticks_per_step, places: -(tick + 3) }
+}
+
+// Returns the same grid, printed with fewer places.
+pub fn Scale.shortened(self, places: Int) -> Scale {
+  require places < @places
+
+  step = min(10.checked_pow(-places - @exponent) else max_step, max_step)
+  Scale { ..self, step, places }
+}
+
+// Rounds to the nearest whole step. A half goes away from zero.
+pub fn Scale.round(self, ticks: Int) -> Int {
+  claim result % @step == 0 and 2 * (result - ticks).abs() <= @step
+
+  size = (ticks.abs() + @step / 2).round_down(@step)
+  if ticks < 0 { -size } else { size }
 }
 
 // This moves the decimal point, since a power of ten to multiply by might not fit in a float.
@@ -84,15 +109,14 @@ fn nearest_tick(ticks: F64) -> Coordinate {
 
 // Writes a whole number of steps in the file's unit, exactly.
 pub fn Scale.format(self, ticks: Int) -> Text {
-  require ticks % ticks_per_step == 0
+  require ticks % @step == 0
 
   sign = if ticks < 0 { "-" } else { "" }
-  steps = (ticks / ticks_per_step).abs()
-  places = -(@exponent + 3)
-  if places <= 0 {
-    return if steps == 0 { "0" } else { "{sign}{steps}{"0".repeat(-places)}" }
+  steps = (ticks / @step).abs()
+  if @places <= 0 {
+    return if steps == 0 { "0" } else { "{sign}{steps}{"0".repeat(-@places)}" }
   }
 
-  digits = "{steps}".pad_start(places + 1, '0')
-  "{sign}{digits[..digits.size - places]}.{digits[digits.size - places..]}"
+  digits = "{steps}".pad_start(@places + 1, '0')
+  "{sign}{digits[..digits.size - @places]}.{digits[digits.size - @places..]}"
 }

@@ -37,6 +37,29 @@ test "lengths are written to the 12th digit of the largest radius" {
   expect Scale.fitting(5e13).format(0) == "0"
 }
 
+fn shortened(radius: F64, places: Int, ticks: Int) -> Text {
+  scale = Scale.fitting(radius).shortened(places)
+  scale.format(scale.round(ticks))
+}
+
+test "a shortened length is rounded to the nearest, and has exactly its places" {
+  expect shortened(25.4, 3, 99_000_000_000) == "0.010"
+  expect shortened(25.4, 3, 4_999_999_999) == "0.000"
+  expect shortened(25.4, 3, -4_999_999_999) == "0.000"
+  expect shortened(25.4, 3, 5_000_000_000) == "0.001"
+  expect shortened(25.4, 3, -5_000_000_000) == "-0.001"
+  expect shortened(25.4, 0, 254_000_000_000_000) == "25"
+  expect shortened(25.4, 0, -1000) == "0"
+  expect shortened(25.4, 9, 254_000_000_006_000) == "25.400000001"
+}
+
+test "a step may be longer than the grid" {
+  radius = each(0.005, 0.0005, 0.00005, 1e-300)
+  expect shortened(radius, 0, max_radius) == "0"
+  expect shortened(radius, 0, max_step) == "1"
+  expect shortened(1e-300, 12, max_step) == "0.000000000001"
+}
+
 test "whole turns come off an angle as it was written" {
   expect within_turn(each(2.4, 362.4, 722.4, 360_000_000_002.4, -717.6)) == 2.4
   expect within_turn(each(360.0, -360.0, 3.6e300, -1e-300)) == 0.0

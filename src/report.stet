@@ -3,12 +3,11 @@ import unicode
 import ./coverage { Coverage, max_swing }
 import ./evaluation { Evaluation, Refusal, min_angles }
 import ./gaussian { Cutoff }
-import ./grid { ticks_per_step }
 import ./inspection { Inspection, Refused, readings_per_wave }
 import ./readings { Reading }
 
 // Rounding the center and then a radius can leave a true contact 2.6 steps from its circle.
-const finest_tolerance = 3 * ticks_per_step
+const finest_tolerance_steps = 3
 
 pub fn describe(inspection: Inspection, readings: [Reading]) -> Text {
   var text = describe_zone(inspection.measured, readings)
@@ -51,6 +50,7 @@ fn certification(found: Evaluation, readings: [Reading]) -> Text {
   }
 
   reason = "not certified: no four contacts in different directions alternate between the circles"
+  finest_tolerance = finest_tolerance_steps * found.scale.step
   if found.tolerance >= finest_tolerance { return reason }
   "{reason}\nA tolerance below {found.scale.format(finest_tolerance)} is too fine for the printed digits."
 }
@@ -63,12 +63,11 @@ fn contact_table(circle: Str, contacts: [Int], found: Evaluation, readings: [Rea
   for i in contacts {
     reading = readings[i]
     distance = found.points[i].distance(found.zone.center)
-    rounded = (distance + ticks_per_step / 2).round_down(ticks_per_step)
     rows.push([
       "{reading.line}",
       "{reading.angle}",
       "{reading.radius}",
-      found.scale.format(rounded),
+      found.scale.format(found.scale.round(distance)),
     ])
   }
 

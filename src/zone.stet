@@ -1,5 +1,5 @@
 // The ring that's reported around a given center, and the points that touch it.
-import ./grid { Length, Point, exact_square, ticks_per_step }
+import ./grid { Length, Point, Step, exact_square, ticks_per_step }
 
 // Each circle clears every point by this many ticks. That's far more than a point moves when it's
 // put on the grid, so the zone also holds the points as they were written.
@@ -9,7 +9,7 @@ const clearance = 100
 pub data Zone { center: Point, inner: Length, outer: Length }
 pub type Circle = outer | inner
 
-// Whether the point is in the zone, at least a tenth of a step from each circle.
+// Whether the point is in the zone, at least 100 ticks from each circle.
 pub spec fn holds(zone: Zone, point: Point) -> Bool {
   square = exact_square(point, zone.center)
   (zone.inner == 0 or (zone.inner + 100) * (zone.inner + 100) <= square)
@@ -28,23 +28,23 @@ pub spec fn is_near(zone: Zone, circle: Circle, point: Point, tolerance: Int) ->
 }
 
 // Returns the thinnest zone around this center, with each radius rounded away from the points.
-pub fn Zone.around(center: Point, points: [Point]) -> Zone {
+pub fn Zone.around(center: Point, points: [Point], step: Step = ticks_per_step) -> Zone {
   require points.size > 0
 
   claim result.center == center
-  claim result.inner % 1000 == 0 and result.outer % 1000 == 0
+  claim result.inner % step == 0 and result.outer % step == 0
   claim every point in points { holds(result, point) }
 
-  // Neither circle is more than 1.1 steps from a point.
-  claim any point in points { is_near(result, :outer, point, 1100) }
-  claim any point in points { is_near(result, :inner, point, 1100) }
+  // Neither circle is more than a step and 100 ticks from a point.
+  claim any point in points { is_near(result, :outer, point, step + 100) }
+  claim any point in points { is_near(result, :inner, point, step + 100) }
 
   nearest = points.min_by(point => point.squared_distance(center)) else never
   farthest = points.max_by(point => point.squared_distance(center)) else never
   Zone {
     center,
-    inner: max(nearest.distance(center) - clearance, 0).round_down(ticks_per_step),
-    outer: (farthest.distance(center) + 1 + clearance).round_up(ticks_per_step),
+    inner: max(nearest.distance(center) - clearance, 0).round_down(step),
+    outer: (farthest.distance(center) + 1 + clearance).round_up(step),
   }
 }
 

@@ -7,6 +7,11 @@ test "the radii are measured from the center, and rounded away from the points" 
   expect zone.gap() == 3000
 }
 
+test "a longer step rounds the radii further, and still clears each point" {
+  points = [50_000, 69_000].map(radius => Point { x: center.x + radius, y: center.y })
+  expect Zone.around(center, points, 10_000) == Zone { center, inner: 40_000, outer: 70_000 }
+}
+
 test "a point at the center leaves no hole" {
   expect Zone.around(center, [center]) == Zone { center, inner: 0, outer: 1000 }
 }
