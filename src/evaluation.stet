@@ -139,6 +139,17 @@ pub fn fit(scale: Scale, take points: List<Point>, tolerance: Length) -> Evaluat
   if not coverage.is_adequate() { fail Refusal.narrow_arc(coverage) }
 
   zone = Zone.around(center, points)
+  with_contacts(scale, points, tolerance, zone, coverage)
+}
+
+// Finds the zone's contacts and certificate.
+pub fn with_contacts(
+  scale: Scale,
+  take points: List<Point>,
+  tolerance: Length,
+  zone: Zone,
+  coverage: Coverage,
+) -> Evaluation {
   Evaluation {
     scale,
     points,
