@@ -1,4 +1,4 @@
-// roundness FILE --tolerance T [--filter N] [--limit L]
+// roundness FILE --tolerance T [--filter N] [--limit L] [--decimals D]
 import cli
 import io
 import ./evaluation { Tolerance }
@@ -6,6 +6,7 @@ import ./gaussian { Cutoff }
 import ./inspection { Inspection, Limit, inspect, meets }
 import ./readings
 import ./report
+import ./shortening { Decimals, shorten }
 
 // Finds the thinnest ring that holds a part's measured points. Each line of FILE has an angle in
 // degrees and a radius. Exits with 0 if the result is certified, 1 if it isn't, 2 for bad input,
@@ -16,10 +17,15 @@ data Options {
   tolerance: Tolerance,  // how near a circle a contact is, in the radii's unit
   filter: Cutoff?,  // add a zone that's filtered at N undulations per revolution, from 5 to 5000
   limit: Limit?,  // the widest gap that passes, in the radii's unit
+  decimals: Decimals?,  // print the results with at most D decimal places, from 0 to 12
 }
 
 Options is cli.Cli {
-  file as "FILE", tolerance as "-t --tolerance T", filter as "--filter N", limit as "--limit L"
+  file as "FILE"
+  tolerance as "-t --tolerance T"
+  filter as "--filter N"
+  limit as "--limit L"
+  decimals as "--decimals D"
 }
 
 table Exit      | code: u8 {
@@ -46,11 +52,18 @@ fn main() -> u8 {
       }
   }
 
-  // The only report is of that inspection, so there's none after a refusal.
+  // The only report is of that inspection, with the user's decimal places, so there's none after a
+  // refusal.
+  claim before shorten(full, decimals, tolerance) {
+    any inspect(_, _, _, _) returned answer { identical(full, answer) }
+      and any cli.read<Options>(_, _, _, _, _) returned asked {
+        decimals == asked.decimals and identical(tolerance, asked.tolerance)
+      }
+  }
+
   claim before report.describe(described, given) {
-    any inspect(inspected, _, _, _) returned answer {
-      identical(described, answer) and identical(given, inspected)
-    }
+    any inspect(inspected, _, _, _) returned _ { identical(given, inspected) }
+      and any shorten(_, _, _) returned printed { identical(described, printed) }
   }
 
   claim before io.write_stdout(bytes) {
@@ -60,16 +73,17 @@ fn main() -> u8 {
   claim never uses Stdout except [cli.read, cli.report, io.write_stdout]
 
   // Once the command line is accepted, exit code 0 means that the report was written, and that its
-  // last zone is certified and within any limit.
+  // last zone is certified as it's printed, and within any limit with all of its digits.
   claim if result == 0 {
     cli.read<Options> failed _
-      or (io.write_stdout returned _ and any inspect(_, _, _, limit) returned answer {
-        answer.last().certificate is not none
-          and if limit is some(given) { meets(answer.last(), given) }
-      })
+      or (io.write_stdout returned _
+        and any shorten(_, _, _) returned printed { printed.last().certificate is not none }
+        and any inspect(_, _, _, limit) returned answer {
+          if limit is some(given) { meets(answer.last(), given) }
+        })
   }
 
-  // A written report exits with 5 just if the part is over the limit.
+  // A written report exits with 5 just if the part is over the limit, whatever its decimal places.
   claim not (io.write_stdout returned _) or any inspect(_, _, _, limit) returned answer {
     (result == 5) == (limit is some(given) and not meets(answer.last(), given))
   }
@@ -91,11 +105,12 @@ fn main() -> u8 {
     return Exit.refused.code
   }
 
-  io.write_stdout(report.describe(found, measured)) catch e {
+  shown = shorten(found, options.decimals, options.tolerance)
+  io.write_stdout(report.describe(shown, measured)) catch e {
     return io.report(Exit.output_lost.code, "roundness: the report is incomplete: {e}")
   }
 
-  outcome(found).code
+  outcome(shown).code
 }
 
 fn outcome(found: Inspection) -> Exit {

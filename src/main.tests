@@ -794,3 +794,236 @@ test "the second report is true of the filtered points, and decides the exit cod
     }
   })
 }
+
+const gauged = """
+  0 12.4745; 30 12.4882; 60 12.5071; 90 12.5283; 120 12.5434; 150 12.5374
+  180 12.5261; 210 12.5095; 240 12.4945; 270 12.4751; 300 12.4579; 330 12.4595
+  """
+
+test "--decimals shortens the results, and not what's copied from the file" with scenarios {
+  expected = """
+    center x      -0.0292
+    center y       0.0282
+    outer radius  12.5044
+    inner radius  12.4969
+    gap            0.0075
+
+    12 points, with a swing of 1.04 (at most 5 is accepted)
+    certified by lines 5 (outer), 7 (inner), 9 (outer) and 11 (inner)
+
+    2 outer contacts
+    line  angle   radius  distance
+       5    120  12.5434   12.5044
+       9    240  12.4945   12.5044
+
+    2 inner contacts
+    line  angle   radius  distance
+       7    180  12.5261   12.4969
+      11    300  12.4579   12.4969
+
+    """
+  with_tool(() => {
+    expect run_command("- -t 0.0003 --decimals 4", input: unpacked(gauged))
+      == CommandResult { stdout: expected }
+  })
+}
+
+test "zeros at the end are kept, and zero has no minus sign" with scenarios {
+  part = """
+    0 20.00474; 45 20.00879; 90 20.00721; 135 20.00878
+    180 20.00484; 225 19.99147; 270 19.98321; 315 19.99124
+    """
+  expected = """
+    center x       0.000
+    center y       0.012
+    outer radius  20.005
+    inner radius  19.995
+    gap            0.010
+
+    8 points, with a swing of 1.09 (at most 5 is accepted)
+    certified by lines 5 (outer), 7 (inner), 1 (outer) and 3 (inner)
+
+    2 outer contacts
+    line  angle    radius  distance
+       1      0  20.00474    20.005
+       5    180  20.00484    20.005
+
+    2 inner contacts
+    line  angle    radius  distance
+       3     90  20.00721    19.995
+       7    270  19.98321    19.995
+
+    """
+  with_tool(() => {
+    expect run_command("- --decimals 3 -t 0.003", input: unpacked(part))
+      == CommandResult { stdout: expected }
+  })
+}
+
+test "with no decimal places, there's no decimal point" with scenarios {
+  part = """
+    0 12529.2; 40 12537.1; 80 12507.8; 120 12467.3; 160 12422.7
+    200 12443.6; 240 12482.8; 280 12551.2; 320 12559.1
+    """
+  expected = """
+    center x         51
+    center y        -22
+    outer radius  12521
+    inner radius  12478
+    gap              43
+
+    9 points, with a swing of 1.04 (at most 5 is accepted)
+    certified by lines 3 (outer), 5 (inner), 8 (outer) and 1 (inner)
+
+    2 outer contacts
+    line  angle   radius  distance
+       3     80  12507.8     12521
+       8    280  12551.2     12521
+
+    2 inner contacts
+    line  angle   radius  distance
+       1      0  12529.2     12478
+       5    160  12422.7     12478
+
+    """
+  with_tool(() => {
+    expect run_command("- -t 3 --decimals 0", input: unpacked(part))
+      == CommandResult { stdout: expected }
+  })
+}
+
+test "a report that has few enough places is left as it is" with scenarios {
+  places = each(10, 11, 12)
+  expected = """
+    center x      -0.0292035488
+    center y       0.0281994986
+    outer radius  12.5043817515
+    inner radius  12.4969282675
+    gap            0.0074534840
+
+    12 points, with a swing of 1.04 (at most 5 is accepted)
+    certified by lines 5 (outer), 7 (inner), 9 (outer) and 11 (inner)
+
+    2 outer contacts
+    line  angle   radius       distance
+       5    120  12.5434  12.5043817515
+       9    240  12.4945  12.5043817515
+
+    2 inner contacts
+    line  angle   radius       distance
+       7    180  12.5261  12.4969282675
+      11    300  12.4579  12.4969282676
+
+    """
+  with_tool(() => {
+    expect run_command("- -t 0.0003 --decimals {places}", input: unpacked(gauged))
+      == CommandResult { stdout: expected }
+  })
+}
+
+test "a limit is judged on the gap with all of its digits" with scenarios {
+  (limit, verdict, exit_code) = each(("0.003", "over", u8(5)), ("0.00328", "within", u8(0)))
+  part = """
+    0 25.01398; 45 25.00225; 90 24.98972; 135 24.98477
+    180 24.98938; 225 24.99737; 270 25.00711; 315 25.01491
+    """
+  report = """
+    center x       0.0123
+    center y      -0.0087
+    outer radius  25.0017
+    inner radius  24.9984
+    gap            0.0033
+
+    8 points, with a swing of 1.09 (at most 5 is accepted)
+    certified by lines 1 (outer), 3 (inner), 5 (outer) and 7 (inner)
+
+    2 outer contacts
+    line  angle    radius  distance
+       1      0  25.01398   25.0017
+       5    180  24.98938   25.0017
+
+    2 inner contacts
+    line  angle    radius  distance
+       3     90  24.98972   24.9984
+       7    270  25.00711   24.9984
+
+    """
+  with_tool(() => {
+    expect run_command("- -t 0.0003 --decimals 4 --limit {limit}", input: unpacked(part))
+      == CommandResult { exit_code, stdout: "{report}\n{verdict} the limit of {limit}\n" }
+  })
+}
+
+test "with a filter, both reports are shortened" with scenarios {
+  part = """
+    0 25.04878; 12 25.03330; 24 25.00741; 36 24.98529; 48 24.99687; 60 24.97514
+    72 24.95294; 84 24.97935; 96 24.97452; 108 24.99558; 120 25.00346; 132 25.01216
+    144 25.02359; 156 25.03779; 168 25.04301; 180 25.04458; 192 25.02977; 204 25.00471
+    216 24.98354; 228 24.99614; 240 24.97547; 252 24.95431; 264 24.98170; 276 24.97775
+    288 24.99954; 300 25.00799; 312 25.01705; 324 25.02864; 336 25.04277; 348 25.04770
+    """
+  expected = """
+    center x       0.0021
+    center y      -0.0014
+    outer radius  25.0467
+    inner radius  24.9536
+    gap            0.0931
+
+    30 points, with a swing of 1.01 (at most 5 is accepted)
+    certified by lines 1 (outer), 7 (inner), 16 (outer) and 22 (inner)
+
+    2 outer contacts
+    line  angle    radius  distance
+       1      0  25.04878   25.0467
+      16    180  25.04458   25.0467
+
+    2 inner contacts
+    line  angle    radius  distance
+       7     72  24.95294   24.9536
+      22    252  24.95431   24.9536
+
+    filtered at 5 undulations per revolution
+
+    center x       0.0021
+    center y      -0.0014
+    outer radius  25.0413
+    inner radius  24.9708
+    gap            0.0705
+
+    30 points, with a swing of 1.01 (at most 5 is accepted)
+    certified by lines 15 (outer), 22 (inner), 30 (outer) and 7 (inner)
+
+    2 outer contacts
+    line  angle    radius  distance
+      15    168  25.04301   25.0413
+      30    348   25.0477   25.0413
+
+    2 inner contacts
+    line  angle    radius  distance
+       7     72  24.95294   24.9708
+      22    252  24.95431   24.9708
+
+    """
+  with_tool(() => {
+    expect run_command("- -t 0.0003 --filter 5 --decimals 4", input: unpacked(part))
+      == CommandResult { stdout: expected }
+  })
+}
+
+test "the decimal places are a whole number from 0 to 12" with scenarios {
+  places = each("13", "-1", "2.5", "four", "99999999999999999999", "")
+  with_tool(() => {
+    result = run_command("- -t 0.0003 --decimals {places}", input: unpacked(gauged))
+    expect result.exit_code == 2 and result.stdout == "" and result.stderr.contains("--decimals")
+  })
+}
+
+test "a tolerance can be too fine for the shortened digits" with scenarios {
+  with_tool(() => {
+    result = run_command("- -t 0.00005 --decimals 4", input: slight_oval)
+    expect result.exit_code == 1
+    expect result.stdout.contains(
+      "\nA tolerance below 0.0003 is too fine for the printed digits.\n"
+    )
+  })
+}
