@@ -1027,3 +1027,103 @@ test "a tolerance can be too fine for the shortened digits" with scenarios {
     )
   })
 }
+
+// Judges one shortened report by its own text. Floats can't settle what's within `blur` of an edge.
+fn check_shortened(report: Str, points: [(F64, F64)], places: Int, tolerance: F64, blur: F64) {
+  (top, zone, step) = (report.lines(), printed_zone(report), 10.0.powi(-places))
+  written = top[..5].map(row => row.words().last() else never)
+  expect written.all(word => word == (number(word) + 0.0).to_fixed(places))
+
+  [_, _, outer, inner, gap] =
+    written.map(word => word.replace(".", "").to_int() else never) else never
+  expect gap == outer - inner
+  expect points.all(point => zone.inner < zone.distance(point) < zone.outer)
+
+  for (circle, edge) in [("outer", zone.outer), ("inner", zone.inner)] {
+    listed = if report.contains("\n0 {circle} contacts") {
+      []
+    } else {
+      contact_rows(report, circle)
+    }
+
+    for i, point in points {
+      clearance = (zone.distance(point) - edge).abs()
+      row = listed.first_where(words => words[0] == "{i + 1}")
+      expect (row is not none) == (clearance <= tolerance) or clearance.is_near(tolerance, blur)
+      if row is some(words) {
+        expect words[3] == number(words[3]).to_fixed(places)
+        expect number(words[3]).is_near(zone.distance(point), step / 2.0 + blur)
+      }
+    }
+  }
+
+  if not report.contains("\ncertified by") {
+    expect tolerance < 3.0 * step
+    return
+  }
+
+  cited = top[7].words().filter_map(word => word.to_int())
+  bearings = cited.map(line => (points[line - 1].1 - zone.y).atan2(points[line - 1].0 - zone.x))
+  arcs = List.filled_by(4, i => (bearings[(i + 1) % 4] - bearings[i]).floor_mod(2.0 * pi))
+  expect arcs.all(arc => arc > 0.0) and arcs.sum().is_near(2.0 * pi, 1e-9)
+  for i, line in cited {
+    expect contact_rows(report, if i % 2 == 0 { "outer" } else { "inner" })
+      .any(words => words[0] == "{line}")
+  }
+}
+
+// The part may be of any size, from one that the last place dwarfs to one that isn't shortened.
+test "shortened reports are true of the points, and keep the verdict" (seed: u32) with scenarios {
+  var rng = random.new(seed)
+  (cutoff, places) = (rng.between(5, 9), rng.between(0, 12))
+  unit = rng.choice([rng.between(-2, 9), rng.between(0, 4), rng.between(-9, 0)]) else never
+  (size, step) = (10.0.powi(unit - places), 10.0.powi(-places))
+  rows = rough_part(cutoff, edit rng).map(row => (row.0, row.1 * size))
+  file = rows.map(row => "{row.0} {row.1}\n").join("")
+  tolerance = step * (rng.choice([0.3, 1.1, 3.1, 50.0]) else never)
+  limit = size * (rng.choice([1e-4, 0.001, 0.01]) else never)
+  command = "- -t {tolerance} --filter {cutoff} --limit {limit}"
+  heading = "\nfiltered at {cutoff} undulations per revolution\n\n"
+  with_tool(() => {
+    full = run_command(command, input: file)
+    short = run_command("{command} --decimals {places}", input: file)
+    expect (short.exit_code == 5) == (full.exit_code == 5)
+    expect short.stdout.lines().last() == full.stdout.lines().last()
+
+    (before, after) =
+      (full.stdout.split_text(heading).list(), short.stdout.split_text(heading).list())
+    expect short.exit_code == 5 or short.exit_code == u8(not after[1].contains("\ncertified by"))
+
+    measured = rows.map(
+      ((angle, radius)) => (radius * angle.to_radians().cos(), radius * angle.to_radians().sin())
+    )
+    filtered = filtered_by_hand(rows, printed_zone(before[0]), cutoff)
+    expect filtered.all(point => {
+      first = printed_zone(after[0])
+      first.inner < first.distance(point) < first.outer
+    })
+
+    for i, points in [measured, filtered] {
+      check_shortened(after[i], points, places, tolerance, size * 1e-12 + step * 1e-15)
+      (long, zone) = (printed_zone(before[i]), printed_zone(after[i]))
+      expect zone.x.is_near(long.x, step * 0.501) and zone.y.is_near(long.y, step * 0.501)
+      expect zone.gap < long.gap + 3.5 * step
+      expect after[i].lines()[6] == before[i].lines()[6]
+    }
+  })
+}
+
+test "a refusal is the same with fewer decimal places" with scenarios {
+  input = each(
+    "0 25.12345\n120 25\n240 25\n",
+    "-60 1.9\n-20 1.06\n20 1.06\n60 1.9\n",
+    "-60 2\n0 1\n45 1.4142135623730951\n60 2\n",
+    "-54 24.7\n-44 25.5\n-5 24.9\n5 24.6\n44 25.0\n54 25.3\n",
+    slight_oval,
+  )
+  with_tool(() => {
+    plain = run_command("- -t 0.001 --filter 5", input: input)
+    expect plain.exit_code == 3
+    expect run_command("- -t 0.001 --filter 5 --decimals 0", input: input) == plain
+  })
+}

@@ -2,10 +2,14 @@
 # Runs the built program, $PROGRAM, on a million points, and checks what it prints with awk.
 set -eu
 
-# Checks that the file's zone is certified and holds every point, and that its gap is at most $2.
+# Checks that the file's zone is certified and holds every point, and that its gap is at most $2. Any
+# more arguments are the options.
 check() {
-  timeout 60 "$PROGRAM" "$1" --tolerance 1e-8 > report
-  awk -v limit="$2" '
+  file=$1 limit=$2
+  shift 2
+  [ $# != 0 ] || set -- --tolerance 1e-8
+  timeout 60 "$PROGRAM" "$file" "$@" > report
+  awk -v limit="$limit" '
     BEGIN { degree = atan2(0, -1) / 180 }
     FILENAME == "report" { if (FNR <= 5) printed[FNR] = $NF + 0; next }
     {
@@ -15,7 +19,7 @@ check() {
       if (distance > printed[3] || distance < printed[4]) { print "outside the zone: " $0; exit 1 }
     }
     END { if (printed[5] > limit + 0) { print "the gap is too wide: " printed[5]; exit 1 } }
-  ' report "$1"
+  ' report "$file"
 }
 
 # A noisy part with seven lobes, 3 off center. Around its true center, the gap is under 0.021.
@@ -29,6 +33,7 @@ awk 'BEGIN {
   }
 }' > lobed
 check lobed 0.02100001
+check lobed 0.0213 --tolerance 0.0003 --decimals 4
 
 # Radii scattered down to nothing, as from the wrong column, have a great many locally best centers.
 awk 'BEGIN {
