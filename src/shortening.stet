@@ -3,15 +3,61 @@
 // Rounding each number by itself would leave points outside the printed zone. So the center is
 // rounded first, and the circles, the contacts and the certificate are found again around it.
 import big { Integer }
+import ./certificate { certifies }
 import ./evaluation { Evaluation, Tolerance, with_contacts }
 import ./grid { Length, Point, Scale, max_step }
 import ./inspection { Filtered, Inspection }
 import ./numerals { ten_to }
-import ./zone { Zone }
+import ./zone { Zone, holds, is_near, lists_contacts }
 
 pub type Decimals = Int where 0 <= it <= 12
 
+// Whether `short` has the same points and swing, with a zone that's true of them in its own steps.
+spec fn is_redrawn(short: Evaluation, full: Evaluation, also_held: [Point]) -> Bool {
+  (zone, points, step) = (short.zone, short.points, short.scale.step)
+  points == full.points
+    and identical(short.coverage, full.coverage)
+    and is_rounded(zone.center.x, full.zone.center.x, step)
+    and is_rounded(zone.center.y, full.zone.center.y, step)
+    and zone.inner % step == 0
+    and zone.outer % step == 0
+    and every point in points { holds(zone, point) }
+    and every point in also_held { holds(zone, point) }
+    and any point in points + also_held { is_near(zone, :outer, point, step + 100) }
+    and any point in points + also_held { is_near(zone, :inner, point, step + 100) }
+    and lists_contacts(short.outer_contacts, zone, :outer, points, short.tolerance)
+    and lists_contacts(short.inner_contacts, zone, :inner, points, short.tolerance)
+    and if short.certificate is some(cited) { certifies(cited, zone, points, short.tolerance) }
+}
+
+spec fn is_rounded(short: Int, full: Int, step: Int) -> Bool {
+  short % step == 0 and 2 * (short - full).abs() <= step
+}
+
 pub fn shorten(take full: Inspection, decimals: Decimals?, tolerance: Tolerance) -> Inspection {
+  // The part is within its limit, or over it, just as it was.
+  claim identical(result.verdict, full.verdict)
+  claim result.filtered?.cutoff == full.filtered?.cutoff
+
+  // Nothing changes unless there are places to drop.
+  claim (decimals is some(asked) and asked < full.measured.scale.places) or identical(result, full)
+
+  // Otherwise each zone is redrawn, and the first holds the filtered points too. Working out the
+  // step and the tolerance in ticks is only tested.
+  claim if decimals is some(asked) and asked < full.measured.scale.places {
+    result.measured.scale == full.measured.scale.shortened(asked)
+      and result.measured.scale.places == asked
+      and result.measured.tolerance == tolerance_on(result.measured.scale, tolerance)
+      and if full.filtered is none { is_redrawn(result.measured, full.measured, []) }
+      and if full.filtered is some(long) {
+        result.filtered is some(short)
+          and short.found.scale == result.measured.scale
+          and short.found.tolerance == result.measured.tolerance
+          and is_redrawn(result.measured, full.measured, long.found.points)
+          and is_redrawn(short.found, long.found, [])
+      }
+  }
+
   places = decimals else return full
   if full.measured.scale.places <= places { return full }
 
@@ -30,6 +76,9 @@ pub fn shorten(take full: Inspection, decimals: Decimals?, tolerance: Tolerance)
 
 // The new zone holds the points of `also_held` too, though they can't be its contacts.
 fn redraw(full: Evaluation, also_held: [Point], scale: Scale, tolerance: Length) -> Evaluation {
+  claim result.scale == scale and result.tolerance == tolerance
+  claim is_redrawn(result, full, also_held)
+
   center = Point { x: scale.round(full.zone.center.x), y: scale.round(full.zone.center.y) }
   zone = Zone.around(center, full.points + also_held, scale.step)
   with_contacts(scale, full.points, tolerance, zone, full.coverage)

@@ -43,9 +43,28 @@ pub fn Zone.around(center: Point, points: [Point], step: Step = ticks_per_step) 
   farthest = points.max_by(point => point.squared_distance(center)) else never
   Zone {
     center,
-    inner: max(nearest.distance(center) - clearance, 0).round_down(step),
-    outer: (farthest.distance(center) + 1 + clearance).round_up(step),
+    inner: radius_inside(nearest, center, step),
+    outer: radius_outside(farthest, center, step),
   }
+}
+
+// Returns the largest radius, in whole steps, that's clear inside the point, or else 0.
+fn radius_inside(point: Point, center: Point, step: Step) -> Length {
+  claim result % step == 0
+  claim result == 0 or (result + 100) * (result + 100) <= exact_square(point, center)
+  claim exact_square(point, center) <= (result + step + 100) * (result + step + 100)
+
+  max(point.distance(center) - clearance, 0).round_down(step)
+}
+
+// Returns the smallest radius, in whole steps, that's clear outside the point.
+fn radius_outside(point: Point, center: Point, step: Step) -> Length {
+  claim result % step == 0
+  claim result >= 100 and exact_square(point, center) <= (result - 100) * (result - 100)
+  claim result <= step + 100
+    or (result - step - 100) * (result - step - 100) <= exact_square(point, center)
+
+  (point.distance(center) + 1 + clearance).round_up(step)
 }
 
 pub fn Zone.gap(self) -> Int { @outer - @inner }
