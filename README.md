@@ -30,7 +30,7 @@ Each line of the file (`-` for standard input) has an angle in degrees and a rad
 
 A number of over 15 significant digits is rounded to about 16, after any whole turns are taken off an angle. Two kinds of number can't be held well enough, and make a bad line: an angle above 10,000 or below -10,000 that has more than 15 significant digits, and a radius below 1e-300. Zeros before the first other digit, or after the last one, don't count.
 
-The center is given from the measuring origin, with x toward 0° and y toward 90°. A contact is a point that's within the tolerance of a printed circle, and its `distance` is from the printed center. Lengths are printed to the 12th significant digit of the largest radius. Both circles are rounded away from the points, so even a perfect part shows a gap of 2 in the last digit.
+The center is given from the measuring origin, with x toward 0° and y toward 90°. A contact is a point that's within the tolerance of a printed circle, and its `distance` is from the printed center. Lengths are printed to the 12th significant digit of the largest radius, unless you ask for fewer places. Both circles are rounded away from the points, so even a perfect part shows a gap of 2 in the last digit.
 
 | Exit code | Meaning |
 |-|-|
@@ -50,6 +50,26 @@ The usual report is followed by `filtered at N undulations per revolution` and a
 
 **`--limit L`** ends the output with `within the limit of L` or `over the limit of L`. Since circles are rounded outward, a part is within the limit if the last gap that's printed is at most L plus 4 in its last digit. So 0.0020000002 is within 0.002.
 
+## Fewer decimal places
+**`--decimals D`**, for a whole number from 0 to 12, gives the center, both radii, the gap and the tables' distances to exactly D places, in both reports. If they'd have D or fewer anyway, nothing changes. The angles and radii from your file, the swing and the limit aren't shortened, and the filtered points and any refusal stay the same.
+
+    tmp/main examples/shaft.txt --tolerance 0.0003 --decimals 4
+
+```text
+center x       0.0395
+center y      -0.0246
+outer radius  12.5036
+inner radius  12.4970
+gap            0.0066
+...
+```
+
+The shortened report is true as it's printed. The center is rounded to the nearest, and the circles are drawn again around it and rounded away from the points. With a filter, the first zone is drawn around the filtered points too. The gap is the outer radius less the inner one, and can be up to about 3.4 in the last place wider than the full gap.
+
+The contacts and the certificate are those of the shortened circles, so **use a tolerance of at least 3 in the last place**, such as 0.0003 for 4 places. A finer one can miss true contacts, and the result may then be not certified, with exit code 1.
+
+A limit is still judged on the gap as it's printed without this option. So a gap of 0.00326, shown as 0.0033, is over a limit of 0.003 and within a limit of 0.00328.
+
 ## Methods
 **The search** uses true distances, and covers the whole plane, so it can't stop at a center that's only locally best. It solves a small working set of points completely, by trying each center that's equally far from two outer points and from two inner ones. No ring around all the points can be thinner than that one, so if it holds them all, it's the answer. Otherwise the nearest and farthest points join the set, and it tries again. A million points from a round part take a second or two. One wild reading, such as a slipped decimal point, makes rings all around the part nearly tie, and the time can then grow with the square of the count. If the other radii are all equal, 360 points take 0.1 s and 3,600 take 15 s. With ordinary noise, 36,000 take a second or so, and a million half a minute.
 
@@ -64,12 +84,12 @@ A mistyped radius can cause a refusal even if the angles are well spread, by dra
 **The filter** is a fast Gauss transform. It sums a short series for each narrow sector of the circle, so its time doesn't depend on how many points each mean takes in. A million points take 5 to 10 seconds at any N. It leaves out only weights below 1e-27. Directions are worked out to 17 or 18 digits, since a high N magnifies their rounding. The spacing that the filter needs is checked exactly, by all the digits that you wrote.
 
 ## What's proved and what's tested
-The readings are first rounded to a grid, whose *ticks* are 1,000 times finer than the last printed digit. The proofs about distances and directions are about the points on that grid. None of them rules out a crash, or a search that doesn't end.
+The readings are first rounded to a grid, whose *ticks* are 1,000 times finer than the last digit that's printed without `--decimals`. The proofs about distances and directions are about the points on that grid. None of them rules out a crash, or a search that doesn't end.
 
 ### Proved
 **The file.** If it's accepted, each line is a reading, a heading, a comment or a blank, and has no stray line break inside it. No digit is skipped unless it's in a comment. The readings are exactly those lines' numbers, as floats, in order and with the right line numbers. Each angle's text is kept as well, and no radius's float is below 1e-300. A line that's called bad is never a valid reading, comment or blank, unless its angle rounds to ±10,000 or its radius to 1e-300. Those edges are only tested.
 
-**The result.** Whenever there is one:
+**The result,** before any shortening. Whenever there is one:
 - Its points are the readings, put on the grid one for one, and its tolerance is yours, in whole ticks.
 - Every point lies in the zone, by its true distance from the center.
 - The center is the one that the search found, and each circle is within 1.1 in the last digit of some point. The center and the radii need no more rounding to be printed.
@@ -79,11 +99,18 @@ The readings are first rounded to a grid, whose *ticks* are 1,000 times finer th
 
 **The filtered result** is there just if you gave a filter, and leaves the first result as it was. It has one point for each reading, on the same grid and with the same tolerance. All that's said above of the zone, the contacts, the certificate and the swing from the center holds for those points too. That each of them also lies in the first zone is checked on every run. Working out the points is only tested.
 
-**The verdict** is there just if you gave a limit. It's "within" exactly when the last zone's gap is at most the limit plus 4 in its last digit.
+**The verdict** is there just if you gave a limit. It's "within" exactly when the last zone's gap, with all of its digits, is at most the limit plus 4 in the last of them.
+
+**Shortening** never changes the verdict, and changes nothing unless you asked for fewer places than there are. Otherwise each zone keeps its points and its swing, and:
+- Its center is the full one, rounded to the nearest in the last place. The center and the radii need no more rounding to be printed.
+- It holds every one of its points, and the first zone holds the filtered points too. Each circle is within 1 in the last place, plus 100 ticks, of one of those.
+- Its contacts are exactly its points that are within the tolerance of a circle, and any certificate is true of it, as above.
+
+Working out the last place and the tolerance in ticks is only tested. That includes a last place that's over 1,000 times the part's radius, which is too long for the grid, so that these proofs are about a shorter one that stands in for it.
 
 **A refusal** happens only for its stated reason: fewer than 4 different angles, a swing that isn't at most 5, a search that found no center on the grid or, with a filter, a reading that was found to have no other angle near it. The first of those comes before the others, and has the right count. The file's own refusals come before the filter's. A refusal exits with 3, and no zone is printed.
 
-**The command** evaluates all the readings that it read, with the tolerance, filter and limit that you gave, and writes no report but that one's. Once its command line is accepted, it exits with 0 only if the report was written, and its last zone is certified and within any limit. A report that's written exits with 5 just if the part is over the limit.
+**The command** evaluates all the readings that it read, with the tolerance, filter, limit and decimal places that you gave, and writes no report but that one's. Once its command line is accepted, it exits with 0 only if the report was written, and its last zone is certified as it's printed, and within any limit before it's shortened. A report that's written exits with 5 just if the part is over the limit.
 
 ### Only tested
 - **That no other center gives a thinner zone,** beyond about 4 in the last digit, and that the search finds no center only when the best one is off the grid. On up to 10 points, it's compared with trying every candidate center, in integers of any size. It's also compared with a downhill search, on up to 400 points with wild readings among them, and with planted answers on up to about 100.
@@ -91,8 +118,9 @@ The readings are first rounded to a grid, whose *ticks* are 1,000 times finer th
 - **That an angle that's too long is refused,** and that the limits on an angle and a radius go by the digits as they were written.
 - **Whether two angles are the same.** It's compared with whole numbers of any size, on angles of up to 400 decimal places.
 - **Working out the filtered points,** which is compared with weighing every pair by the formula, and on one hard case with a 40-digit calculation, and **that filtering never widens the gap** by more than 4 in the last digit.
+- **That shortening widens a gap by less than 3.5 in the last place,** and that a tolerance of over 3 in that place still certifies a well spread part.
 - **Finding a reading that has no other angle near it.** It's compared with trying every pair, in whole numbers of any size.
 - **Working out the swing.** It's compared with trying every direction, and so is the choice between a zone and a refusal. Small errors are added to a perfect part's readings, to see that the center stays put.
 - **That a certificate is found whenever there is one** whose directions are clearly apart, and that of centers that tie, the search picks one that has it.
-- **The report's text,** and the wording of the messages, including the range of the radii in a refusal. The printed zone, contacts and certificate are read back and checked against generated files, with and without a filter, and the first zone against a million points too.
+- **The report's text,** and the wording of the messages, including the range of the radii in a refusal. The printed zone, contacts and certificate are read back and checked against generated files, with and without a filter, in full and shortened, and the first zone against a million points too.
 - **The rest of the command:** that it opens the file that you named, takes a heading only before the readings and only for degrees, and gives the other exit codes, such as 1 for a last zone that isn't certified and 2 for a wrong command line.
