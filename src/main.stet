@@ -17,7 +17,7 @@ data Options {
   tolerance: Tolerance,  // how near a circle a contact is, in the radii's unit
   filter: Cutoff?,  // add a zone that's filtered at N undulations per revolution, from 5 to 5000
   limit: Limit?,  // the widest gap that passes, in the radii's unit
-  decimals: Decimals?,  // print the results with at most D decimal places, from 0 to 12
+  decimals: Decimals?,  // print the results with at most D decimal places
 }
 
 Options is cli.Cli {

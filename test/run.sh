@@ -35,3 +35,4 @@ expect_text err 'the angles cover too little of the circle'
 
 expect_exit 0 "$PROGRAM" --help
 expect_text out usage
+expect_text out '--decimals D'
