@@ -1,0 +1,53 @@
+# Reviews
+
+## 2027-01-06, at f5cb482
+Two bugs, both small. I found no wrong zone, contact or verdict for a file that's really in degrees.
+
+### What I tried
+- 20,000 generated files, checked in 50-digit arithmetic: arcs, repeats, wild readings, far centers and units from 1e-290 to 1e100, with filters, limits at their edge and every `--decimals`. Up to 9 points, I tried every candidate center.
+- 4,000 clustered files with filters up to 5000, spaced at 60/N or just off it.
+- 40,000 gauge files with repeated angles, with and without `--decimals 4`. Ten showed bug 2.
+- Odd headings, numbers and options, UTF-16, a file twice, a file cut short, a report piped back in, and a full disk.
+- Twelve shapes of 200,000 points, each under 3 s, and a million points, which took 11 s at most.
+
+### Bug 1: a heading with another unit of angle can pass, and the angles are read as degrees
+With `-t 0.0003 --limit 0.003`:
+
+```text
+angle (гон),radius
+0,25.02
+100,25
+200,24.98
+300,25
+50,25.0141
+```
+
+- **Right:** exit 2 for line 1, as `angle (gon),radius` gets. README.md says that a heading with another unit of angle is refused, and NOTES.md says so of any other word without "deg".
+- **Seen:** a certified gap of 0.0042844335, `over the limit` and exit 5, with no warning. The same part in degrees (0, 90, 180, 270 and 45) has a gap of 0.0000362732, and exits with 0.
+- `angle (рад)`, `angle (弧度)`, `Angle (′)`, `angle (millidegrees)`, `angle_mdeg` and `angle (deg.min)` pass too. NOTES.md lets the last three through, since they say "deg", but README.md doesn't.
+
+### Bug 2: `--decimals` can lose the certificate at the tolerance that README.md advises
+With `-t 0.0003 --decimals 4`, on a part whose first angle is measured again at the end:
+
+```text
+0 150.0030
+45 150.0029
+90 150.0021
+135 150.0033
+180 150.0018
+225 150.0021
+270 150.0033
+315 150.0034
+360 149.9990
+```
+
+- **Right:** certified, with exit 0, as it is without `--decimals`. README.md advises this tolerance, and said that any over 3 in the last place still certifies a well spread part. The open question in NOTES.md is only about finer ones. A certificate exists at 4 places: around (-0.0014, -0.0001) the zone is as thin, and lines 8, 9, 1 and 5 alternate.
+- **Seen:** the center (-0.0014, 0.0000), the same four contacts, `not certified` and exit 1, with no hint that the option cost it. The swing is 1.09. `-t 0.0005` does the same, and `-t 0.001` certifies.
+
+### For the owner to decide
+These aren't counted as bugs, but each could hurt a user.
+- **A file that's cut off in its last number can pass a bad part.** `0 25`, `60 25.001`, `120 25`, `180 25.001`, `240 25` and `300 25.0091` are over a limit of 0.003. Cut to `300 25.00`, they're within it, and exit with 0. Should a last line with no line end get a warning?
+- **Three places on a part can still pass it.** `0 25`, `120 25.02`, `240 24.98` and `0.001 25` are certified with a gap of 0.0000004, as README.md warns. Readings at 0°, 1°, 120°, 121°, 240° and 241° are also dense enough for `--filter 50`, and exit with 0.
+- **A slipped decimal point can cost minutes.** I took 36,000 even angles with the radius 25 + 0.01 cos(angle − 1 radian), to 4 places, and made one radius ten times too large. That took 8.5 minutes. README.md's "second or so" for that count needs noise of several times the last place.
+- **The ticket's own gauge, at `-t 0.0001 --decimals 4`, can lose a certificate.** That's the open question in NOTES.md.
+- **A sheet can seem to contradict its verdict.** `0 25`, `90 25.003`, `180 25` and `270 25.003` print a gap of 0.0032 at 4 places, and then `within the limit of 0.003`. The verdict is right, and the report doesn't say why.
