@@ -84,33 +84,38 @@ A mistyped radius can cause a refusal even if the angles are well spread, by dra
 **The filter** is a fast Gauss transform. It sums a short series for each narrow sector of the circle, so its time doesn't depend on how many points each mean takes in. A million points take 5 to 10 seconds at any N. It leaves out only weights below 1e-27. Directions are worked out to 17 or 18 digits, since a high N magnifies their rounding. The spacing that the filter needs is checked exactly, by all the digits that you wrote.
 
 ## What's proved and what's tested
-The readings are first rounded to a grid, whose *ticks* are 1,000 times finer than the last digit that's printed without `--decimals`. The proofs about distances and directions are about the points on that grid. None of them rules out a crash, or a search that doesn't end.
+It's proved that the zone holds your points, and that its contacts, certificate and verdict are true of it. That it's the *thinnest* zone is only tested, even when it's certified.
+
+All of the proofs share these limits:
+- The readings are first rounded to a grid, whose *ticks* are 1,000 times finer than the last digit that's printed without `--decimals`. The proofs are about the points on that grid. Putting the readings, the tolerance and the last place on it is only tested.
+- They're about the numbers that are worked out. Writing those as text is only tested.
+- None rules out a crash, or a search that doesn't end.
 
 ### Proved
-**The file.** If it's accepted, each line is a reading, a heading, a comment or a blank, and has no stray line break inside it. No digit is skipped unless it's in a comment. The readings are exactly those lines' numbers, as floats, in order and with the right line numbers. Each angle's text is kept as well, and no radius's float is below 1e-300. A line that's called bad is never a valid reading, comment or blank, unless its angle rounds to ±10,000 or its radius to 1e-300. Those edges are only tested.
+**The file.** If it's accepted, each line is a reading, a heading, a comment or a blank, and has no stray line break inside it. No digit is skipped unless it's in a comment. The readings are exactly the file's numbers, rounded to about 16 digits, in order and with the right line numbers. No radius is below 1e-300. A valid reading, comment or blank is never called a bad line, though that's only tested for an angle that rounds to ±10,000 or a radius that rounds to 1e-300. Nothing is proved about the unit that a heading names.
 
 **The result,** before any shortening. Whenever there is one:
-- Its points are the readings, put on the grid one for one, and its tolerance is yours, in whole ticks.
+- It has one point for each reading, and uses your tolerance.
 - Every point lies in the zone, by its true distance from the center.
 - The center is the one that the search found, and each circle is within 1.1 in the last digit of some point. The center and the radii need no more rounding to be printed.
 - Each circle's contacts are exactly the points that are within the tolerance of it.
 - A certificate's four contacts lie in four different directions, and alternate between the circles going around the center. They still would if each were moved by 3 ticks in x and y. Their order is checked on every run, and it's that check which is proved.
 - The readings have at least 4 different angles, and the swing that was worked out is at most 5, both for the file's angles and as seen from the center.
 
-**The filtered result** is there just if you gave a filter, and leaves the first result as it was. It has one point for each reading, on the same grid and with the same tolerance. All that's said above of the zone, the contacts, the certificate and the swing from the center holds for those points too. That each of them also lies in the first zone is checked on every run. Working out the points is only tested.
+**The filtered result** is there exactly when you gave a filter, and leaves the first result as it was. It has one point for each reading, on the same grid and with the same tolerance. All that's said above of the zone, the contacts, the certificate and the swing from the center holds for those points too. That each of them also lies in the first zone is checked on every run. Working out the points is only tested.
 
-**The verdict** is there just if you gave a limit. It's "within" exactly when the last zone's gap, with all of its digits, is at most the limit plus 4 in the last of them.
+**The verdict** is there exactly when you gave a limit. It's "within" exactly when the last zone's gap, with all of its digits, is at most the limit plus 4 in the last of them.
 
-**Shortening** never changes the verdict, and changes nothing unless you asked for fewer places than there are. Otherwise each zone keeps its points and its swing, and:
+**Shortening** with `--decimals` never changes the verdict, and changes nothing unless you asked for fewer places than there are. Otherwise each zone keeps its points and its swing, and:
 - Its center is the full one, rounded to the nearest in the last place. The center and the radii need no more rounding to be printed.
-- It holds every one of its points, and the first zone holds the filtered points too. Each circle is within 1 in the last place, plus 100 ticks, of one of those.
+- It holds every one of its points, and the first zone holds the filtered points too. Each circle is within 1.1 in the last place of one of those points.
 - Its contacts are exactly its points that are within the tolerance of a circle, and any certificate is true of it, as above.
 
-Working out the last place and the tolerance in ticks is only tested. That includes a last place that's over 1,000 times the part's radius, which is too long for the grid, so that these proofs are about a shorter one that stands in for it.
+Shortening can cost a result its certificate, and so turn exit code 0 into 1. If the last place is over 1,000 times the part's radius, the shortened zone is only tested.
 
-**A refusal** happens only for its stated reason: fewer than 4 different angles, a swing that isn't at most 5, a search that found no center on the grid or, with a filter, a reading that was found to have no other angle near it. The first of those comes before the others, and has the right count. The file's own refusals come before the filter's. A refusal exits with 3, and no zone is printed.
+**A refusal** happens only for its stated reason: fewer than 4 different angles, a swing that isn't at most 5, no center found near the part or, with a filter, a reading with no other angle near it. Measuring each of those is only tested. Too few angles is reported before any other reason, with their count. The file's own refusals come before the filter's. A refusal exits with 3, and no zone is printed.
 
-**The command** evaluates all the readings that it read, with the tolerance, filter, limit and decimal places that you gave, and writes no report but that one's. Once its command line is accepted, it exits with 0 only if the report was written, and its last zone is certified as it's printed, and within any limit before it's shortened. A report that's written exits with 5 just if the part is over the limit.
+**The command** evaluates all the readings that it read, with the tolerance, filter, limit and decimal places that you gave, and writes no report but that one's. Once the command line is accepted, exit code 0 means that the report was written, its last zone is certified, and the part is within any limit. A report that's written exits with 5 exactly when the part is over the limit.
 
 ### Only tested
 - **That no other center gives a thinner zone,** beyond about 4 in the last digit, and that the search finds no center only when the best one is off the grid. On up to 10 points, it's compared with trying every candidate center, in integers of any size. It's also compared with a downhill search, on up to 400 points with wild readings among them, and with planted answers on up to about 100.
@@ -118,9 +123,9 @@ Working out the last place and the tolerance in ticks is only tested. That inclu
 - **That an angle that's too long is refused,** and that the limits on an angle and a radius go by the digits as they were written.
 - **Whether two angles are the same.** It's compared with whole numbers of any size, on angles of up to 400 decimal places.
 - **Working out the filtered points,** which is compared with weighing every pair by the formula, and on one hard case with a 40-digit calculation, and **that filtering never widens the gap** by more than 4 in the last digit.
-- **That shortening widens a gap by less than 3.5 in the last place,** and that a tolerance of over 3 in that place still certifies a well spread part.
+- **That shortening widens a gap by less than 3.5 in the last place,** and that a tolerance of over 3 in that place still certifies a well spread part. That can fail when repeated readings at one angle make up the gap (see REVIEWS.md).
 - **Finding a reading that has no other angle near it.** It's compared with trying every pair, in whole numbers of any size.
 - **Working out the swing.** It's compared with trying every direction, and so is the choice between a zone and a refusal. Small errors are added to a perfect part's readings, to see that the center stays put.
 - **That a certificate is found whenever there is one** whose directions are clearly apart, and that of centers that tie, the search picks one that has it.
 - **The report's text,** and the wording of the messages, including the range of the radii in a refusal. The printed zone, contacts and certificate are read back and checked against generated files, with and without a filter, in full and shortened, and the first zone against a million points too.
-- **The rest of the command:** that it opens the file that you named, takes a heading only before the readings and only for degrees, and gives the other exit codes, such as 1 for a last zone that isn't certified and 2 for a wrong command line.
+- **The rest of the command:** that it opens the file that you named, takes a heading only before the readings and only for degrees, and gives the other exit codes, such as 1 for a last zone that isn't certified and 2 for a wrong command line. Some headings with another unit of angle do get through (see REVIEWS.md).
