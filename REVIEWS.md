@@ -48,6 +48,6 @@ With `-t 0.0003 --decimals 4`, on a part whose first angle is measured again at 
 These aren't counted as bugs, but each could hurt a user.
 - **A file that's cut off in its last number can pass a bad part.** `0 25`, `60 25.001`, `120 25`, `180 25.001`, `240 25` and `300 25.0091` are over a limit of 0.003. Cut to `300 25.00`, they're within it, and exit with 0. Should a last line with no line end get a warning?
 - **Three places on a part can still pass it.** `0 25`, `120 25.02`, `240 24.98` and `0.001 25` are certified with a gap of 0.0000004, as README.md warns. Readings at 0°, 1°, 120°, 121°, 240° and 241° are also dense enough for `--filter 50`, and exit with 0.
-- **A slipped decimal point can cost minutes.** I took 36,000 even angles with the radius 25 + 0.01 cos(angle − 1 radian), to 4 places, and made one radius ten times too large. That took 8.5 minutes. README.md's "second or so" for that count needs noise of several times the last place.
-- **The ticket's own gauge, at `-t 0.0001 --decimals 4`, can lose a certificate.** That's the open question in NOTES.md.
+- **A slipped decimal point can cost minutes.** I took 36,000 even angles with the radius 25 + 0.01 cos(angle − 1 radian), to 4 places, and made one radius ten times too large. That took 8.5 minutes. With noise of 0.0005 added, it took under a second.
+- **The ticket's own gauge, at `-t 0.0001 --decimals 4`, usually loses the certificate.** Of 500 ordinary parts with 12 readings, 344 went from exit 0 to exit 1. That's the open question in NOTES.md.
 - **A sheet can seem to contradict its verdict.** `0 25`, `90 25.003`, `180 25` and `270 25.003` print a gap of 0.0032 at 4 places, and then `within the limit of 0.003`. The verdict is right, and the report doesn't say why.
