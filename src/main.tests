@@ -598,6 +598,7 @@ test "an arc can be filtered, with its angles just as far apart as they may be" 
     gap            0.0051756575
 
     76 points, with a swing of 2.01 (at most 5 is accepted)
+    warning: a stretch of 180.0 degrees wasn't measured, so the whole part may be less round
     certified by lines 62 (outer), 5 (inner), 26 (outer) and 42 (inner)
 
     2 outer contacts
@@ -619,6 +620,7 @@ test "an arc can be filtered, with its angles just as far apart as they may be" 
     gap            0.0041243876
 
     76 points, with a swing of 2.01 (at most 5 is accepted)
+    warning: a stretch of 180.0 degrees wasn't measured, so the whole part may be less round
     certified by lines 62 (outer), 6 (inner), 26 (outer) and 43 (inner)
 
     2 outer contacts
@@ -1125,5 +1127,56 @@ test "a refusal is the same with fewer decimal places" with scenarios {
     plain = run_command("- -t 0.001 --filter 5", input: input)
     expect plain.exit_code == 3
     expect run_command("- -t 0.001 --filter 5 --decimals 0", input: input) == plain
+  })
+}
+
+fn stretch_warning(degrees: Str) -> Text {
+  "warning: a stretch of {degrees} degrees wasn't measured, so the whole part may be less round"
+}
+
+test "a run that stopped early still passes, but with a warning" with scenarios {
+  arc = """
+    0 24.99948; 10 25.00121; 20 25.00280; 30 25.00405; 40 25.00481; 50 25.00499
+    60 25.00457; 70 25.00360; 80 25.00219; 90 25.00052; 100 24.99879; 110 24.99720
+    """
+  expected = """
+    center x       0.0098240057
+    center y       0.0108731733
+    outer radius  24.9903459227
+    inner radius  24.9896487576
+    gap            0.0006971651
+
+    12 points, with a swing of 4.73 (at most 5 is accepted)
+    warning: a stretch of 249.9 degrees wasn't measured, so the whole part may be less round
+    certified by lines 6 (outer), 10 (inner), 12 (outer) and 2 (inner)
+
+    2 outer contacts
+    line  angle    radius       distance
+       6     50  25.00499  24.9903459226
+      12    110   24.9972  24.9903459227
+
+    2 inner contacts
+    line  angle    radius       distance
+       2     10  25.00121  24.9896487577
+      10     90  25.00052  24.9896487577
+
+    within the limit of 0.003
+
+    """
+  with_tool(() => {
+    expect run_command("- -t 0.000001 --limit 0.003", input: unpacked(arc))
+      == CommandResult { stdout: expected }
+  })
+}
+
+test "a stretch is rounded to a tenth of a degree before it's judged" with scenarios {
+  certified = "certified by lines 1 (outer), 2 (inner), 3 (outer) and 4 (inner)"
+  with_tool(() => {
+    for angle in [100.0, 100.04, 100.06, 100.1] {
+      result = run_command("- -t 0.0003", input: "0 25.002\n{angle} 25\n180 25.002\n270 25\n")
+      warning = if angle > 100.05 { "{stretch_warning("100.1")}\n" } else { "" }
+      expect result.exit_code == 0
+      expect result.stdout.contains("swing of 1.42 (at most 5 is accepted)\n{warning}{certified}\n")
+    }
   })
 }
