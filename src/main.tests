@@ -1180,3 +1180,44 @@ test "a stretch is rounded to a tenth of a degree before it's judged" with scena
     }
   })
 }
+
+// Tries every pair of points, to find how far each one is from the next, going counterclockwise.
+fn widest_stretch(points: [(F64, F64)], zone: PrintedZone) -> F64 {
+  bearings = points.map(((x, y)) => (y - zone.y).atan2(x - zone.x).to_degrees())
+  stretches = bearings.filter_map(from => {
+    bearings.map(to => (to - from).floor_mod(360.0)).filter(arc => arc > 0.0).min()
+  })
+
+  stretches.max() else never
+}
+
+// The missing stretch may be anywhere, and may look wider or narrower from the measuring origin.
+test "each report warns just if over 100 degrees weren't measured" (seed: u32) with scenarios {
+  var rng = random.new(seed)
+  (start, missing) = (rng.float() * 360.0, F64(rng.between(70, 130)))
+  rows = rough_part(5, edit rng).filter(row => (row.0 - start).floor_mod(360.0) > missing)
+  file = rows.map(row => "{row.0} {row.1}\n").join("")
+  options = rng.choice(["-t 1e-15", "-t 3 --decimals 0", "-t 0.01 --limit 1e-9"]) else never
+  heading = "\nfiltered at 5 undulations per revolution\n\n"
+  with_tool(() => {
+    full = run_command("- --filter 5 -t 0.001", input: file)
+    if full.exit_code == 3 { return }  // Too little was left of an arc, so there's no report.
+
+    zones = full.stdout.split_text(heading).map(printed_zone)
+    reports = run_command("- --filter 5 {options}", input: file).stdout
+    measured = rows.map(
+      ((angle, radius)) => (radius * angle.to_radians().cos(), radius * angle.to_radians().sin())
+    )
+    for i, points in [measured, filtered_by_hand(rows, zones[0], 5)] {
+      stretch = widest_stretch(points, zones[i]).to_fixed(1)
+      for output in [full.stdout, reports] {
+        report = output.split_text(heading).get(i) else never
+        if number(stretch) > 100.0 {
+          expect report.lines()[7] == stretch_warning(stretch)
+        } else {
+          expect not report.contains("warning")
+        }
+      }
+    }
+  })
+}
