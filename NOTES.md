@@ -14,8 +14,9 @@
 8. Every filtered point lies in both zones. So filtering never widens the gap, apart from rounding.
 9. Given a limit, a report exits with 0 only if its last zone is certified and within that limit, going by the gap with all of its digits.
 10. `--decimals` never changes whether a part is within its limit or over it.
+11. A report with an unmeasured stretch of over 100.0 degrees always says so.
 
-With a filter, rule 1 is about the first zone. Rules 2 to 5 hold for the filtered points and their zone as well. With `--decimals`, rules 1 to 4 and 8 hold for the shortened numbers.
+With a filter, rule 1 is about the first zone. Rules 2 to 5 and 11 hold for the filtered points and their zone as well. With `--decimals`, rules 1 to 4 and 8 hold for the shortened numbers.
 
 ## Other rules
 - The tolerance is required and must be above zero, since no default suits every unit. It never changes the zone.

@@ -32,6 +32,14 @@ A number of over 15 significant digits is rounded to about 16, after any whole t
 
 The center is given from the measuring origin, with x toward 0° and y toward 90°. A contact is a point that's within the tolerance of a printed circle, and its `distance` is from the printed center. Lengths are printed to the 12th significant digit of the largest radius, unless you ask for fewer places. Both circles are rounded away from the points, so even a perfect part shows a gap of 2 in the last digit.
 
+A zone says nothing of what wasn't measured. If the widest stretch between neighboring points is over 100.0 degrees, to the nearest tenth, a line under the swing's says so:
+
+```text
+warning: a stretch of 249.9 degrees wasn't measured, so the whole part may be less round
+```
+
+The stretch is seen from the same center as the swing, so a filtered report has its own, and `--decimals` doesn't affect it. The warning doesn't change the exit code.
+
 | Exit code | Meaning |
 |-|-|
 | 0 | Certified: four contacts alternate between the outer and inner circles, going around the center |
@@ -126,6 +134,7 @@ Shortening can cost a result its certificate, and so turn exit code 0 into 1. If
 - **That shortening widens a gap by less than 3.5 in the last place,** and that a tolerance of over 3 in that place still certifies a well spread part. That can fail when repeated readings at one angle make up the gap (see REVIEWS.md).
 - **Finding a reading that has no other angle near it.** It's compared with trying every pair, in whole numbers of any size.
 - **Working out the swing.** It's compared with trying every direction, and so is the choice between a zone and a refusal. Small errors are added to a perfect part's readings, to see that the center stays put.
+- **The warning of an unmeasured stretch.** It's compared with trying every pair of points, with and without a filter, in full and shortened.
 - **That a certificate is found whenever there is one** whose directions are clearly apart, and that of centers that tie, the search picks one that has it.
 - **The report's text,** and the wording of the messages, including the range of the radii in a refusal. The printed zone, contacts and certificate are read back and checked against generated files, with and without a filter, in full and shortened, and the first zone against a million points too.
 - **The rest of the command:** that it opens the file that you named, takes a heading only before the readings and only for degrees, and gives the other exit codes, such as 1 for a last zone that isn't certified and 2 for a wrong command line. Some headings with another unit of angle do get through (see REVIEWS.md).

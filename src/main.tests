@@ -128,6 +128,12 @@ fn contact_rows(printed: Str, circle: Str) -> List<List<Str>> {
   table.lines()[2..].map(row => row.words().list())
 }
 
+// Returns the line numbers in the report's certificate, which follows the swing and any warning.
+fn cited_lines(report: Str) -> List<Int> {
+  rows = report.lines().filter(row => not row.starts_with("warning: a stretch of "))
+  rows[7].words().filter_map(word => word.to_int())
+}
+
 fn number(word: Str) -> F64 { word.to_float() else panic("{word} isn't a number") }
 
 // The claims stop at the report's text. So this judges that text by the file's, as an inspector
@@ -177,7 +183,7 @@ test "the report is true of the file, line by line" (seed: u32) with scenarios {
     }
 
     // Four contacts that are in order make just one turn between them.
-    cited = top[7].words().filter_map(word => word.to_int())
+    cited = cited_lines(result.stdout)
     expect cited.size == 4
     var degrees = 0.0
     for i, line in cited {
@@ -780,7 +786,7 @@ test "the second report is true of the filtered points, and decides the exit cod
     expect result.exit_code == if after.gap > limit + 4.5e-10 { 5 } else { u8(not is_certified) }
     if not is_certified { return }
 
-    cited = second.lines()[7].words().filter_map(word => word.to_int())
+    cited = cited_lines(second)
     expect Set.of(cited.map(line => points[line - 1].0.bits())).size == 4
     for (circle, edge) in [("outer", after.outer), ("inner", after.inner)] {
       listed = contact_rows(second, circle)
@@ -1064,7 +1070,7 @@ fn check_shortened(report: Str, points: [(F64, F64)], places: Int, tolerance: F6
     return
   }
 
-  cited = top[7].words().filter_map(word => word.to_int())
+  cited = cited_lines(report)
   bearings = cited.map(line => (points[line - 1].1 - zone.y).atan2(points[line - 1].0 - zone.x))
   arcs = List.filled_by(4, i => (bearings[(i + 1) % 4] - bearings[i]).floor_mod(2.0 * pi))
   expect arcs.all(arc => arc > 0.0) and arcs.sum().is_near(2.0 * pi, 1e-9)

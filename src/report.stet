@@ -9,6 +9,9 @@ import ./readings { Reading }
 // Rounding the center and then a radius can leave a true contact 2.6 steps from its circle.
 const finest_tolerance_steps = 3
 
+// A report warns of an unmeasured stretch of more degrees than this.
+const max_quiet_stretch = 100.0
+
 pub fn describe(inspection: Inspection, readings: [Reading]) -> Text {
   var text = describe_zone(inspection.measured, readings)
   if inspection.filtered is some(filtered) {
@@ -40,7 +43,15 @@ fn describe_zone(found: Evaluation, readings: [Reading]) -> Text {
   spread = "{readings.size} points, with a swing of {swing_text(found.coverage)} (at most {max_swing} is accepted)"
   outer = contact_table("outer", found.outer_contacts, found, readings)
   inner = contact_table("inner", found.inner_contacts, found, readings)
-  "{lengths}\n{spread}\n{certification(found, readings)}\n\n{outer}\n{inner}"
+  warning = stretch_warning(found.coverage)
+  "{lengths}\n{spread}\n{warning}{certification(found, readings)}\n\n{outer}\n{inner}"
+}
+
+// Returns a whole line, or nothing. The stretch is judged as it would be printed.
+fn stretch_warning(coverage: Coverage) -> Text {
+  degrees = coverage.widest_gap.round_to(1)
+  if degrees <= max_quiet_stretch { return "" }
+  "warning: a stretch of {degrees.to_fixed(1)} degrees wasn't measured, so the whole part may be less round\n"
 }
 
 fn certification(found: Evaluation, readings: [Reading]) -> Text {
