@@ -1227,3 +1227,21 @@ test "each report warns just if over 100 degrees weren't measured" (seed: u32) w
     }
   })
 }
+
+test "a heading with another unit of angle is a bad line" with scenarios {
+  heading = each("angle (gon)", "angle (гон)", "Angle (′)", "angle_mdeg", "angle (deg.min)")
+  part = "{heading},radius\n0,25.02\n100,25\n200,24.98\n300,25\n50,25.0141\n"
+  reason = "a heading can't have a digit in it, or give the angle in any unit but degrees"
+  with_tool(() => {
+    expect run_command("- -t 0.0003 --limit 0.003", input: part)
+      == CommandResult { exit_code: 2, stderr: "roundness: line 1: {reason}\n" }
+  })
+}
+
+test "a heading in degrees is skipped" with scenarios {
+  part = "0,25.002\n100.04,25\n180,25.002\n270,25\n"
+  with_tool(() => {
+    result = run_command("- -t 0.0003", input: "ANGLES in [°],Radius (mm)\n{part}")
+    expect result.exit_code == 0 and result == run_command("- -t 0.0003", input: "\n{part}")
+  })
+}
