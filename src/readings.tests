@@ -1,3 +1,5 @@
+import random
+
 fn reading(line: Int, written_angle: Str, angle: F64, radius: F64) -> Reading {
   Reading { line, angle, radius, written_angle: written_angle.bytes }
 }
@@ -105,6 +107,28 @@ test "a heading is skipped only if it leaves the angles in degrees" {
 
   for unit in ["rad", "radians", "gon", "grad", "mrad", "rev", "turns", "arcmin", "counts"] {
     expect parse("Angle{before}{unit}{after},Radius (µm)\n0 25") fails BadLine { line: 1, .. }
+  }
+}
+
+// Builds a heading that means degrees, and then spoils it with one more character, of any script.
+test "a heading has nothing in it but the words for degrees, and punctuation" (seed: u32) {
+  var rng = random.new(seed)
+  word = rng.choice(["angle", "angles", "anglein", "anglesin"]) else never
+  unit = rng.choice(["", "deg", "degs", "degree", "degrees", "°", "º"]) else never
+  var pieces = List<Text>()
+  for letter in "{word}{unit}".chars {
+    pieces.push(if rng.below(2) == 0 { "{letter}" } else { "{letter}".upper_ascii() })
+    while pieces.size >= 5 and rng.below(3) == 0 {
+      pieces.push("{rng.choice(" \t()[]_-/.".char_list()) else never}")
+    }
+  }
+
+  expect parse("{pieces.join("")},radius\n0 25").size == 1
+
+  for stray in "mcgR'\"%*:\{µπг′\u{2033}弧".chars {
+    var spoiled = copy pieces
+    spoiled.insert(rng.between(5, pieces.size), "{stray}")
+    expect parse("{spoiled.join("")},radius\n0 25") fails BadLine { line: 1, problem: :bad_heading }
   }
 }
 
