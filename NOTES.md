@@ -29,7 +29,7 @@ With a filter, rule 1 is about the first zone. Rules 2 to 5 and 11 hold for the 
 - A wild reading is measured like any other, and a report that has a zone doesn't point it out. The time that it can cost, as README.md gives it, is acceptable.
 - One bad line stops the run, and the message gives its number.
 - Lines end with LF or CR LF. A line with any other break in the middle of its text, even in a comment, is a bad line: a lone carriage return, a form feed, a vertical tab, U+0085, U+2028 or U+2029.
-- A heading is two fields that begin with "angle" and "radius", in that order and in either case, before the first reading. It's a bad line if it has a digit, or if its first field has some other word and doesn't say "deg". So `Angle (deg)` and `Angles in °` pass, and `angle (gon)` doesn't. The rest of the radius's field isn't looked at.
+- A heading is two fields that begin with "angle" and "radius", in that order and in either case, before the first reading. So `(angle),radius` is a bad line. The rest of the radius's field is looked at only for digits. A `°` or `º` must be in UTF-8.
 - The limit on the swing is 5, and well spread points aren't refused for an unsteady center. With `0 25`, `90 25`, `180 25`, `270 25` and `360 25.002`, adding 0.000001 at 90° rather than at 270° moves the center by 0.002, and both are certified.
 - A point that touches both circles may help to certify, as either kind of contact but only once. So a tolerance as wide as the gap makes certifying easy.
 - Two contacts in one direction don't alternate, and nor do two whose directions are so close that rounding could have parted them (a few trillionths of a degree, on a round part). So when repeated readings at one angle make up the whole gap, a true minimum zone can be reported as not certified, mostly where the gap is below a millionth of the radius.

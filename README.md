@@ -26,7 +26,9 @@ line  angle   radius       distance
   13    300  12.5381  12.4970351340
 ```
 
-Each line of the file (`-` for standard input) has an angle in degrees and a radius, separated by spaces or a comma. Blank lines, `#` comments and a heading such as `angle,radius` are skipped, but a heading with a digit or another unit of angle is refused. The radii may be in any unit, which the tolerance and the results share.
+Each line of the file (`-` for standard input) has an angle in degrees and a radius, separated by spaces or a comma. Blank lines, `#` comments and a heading such as `angle,radius` are skipped. The radii may be in any unit, which the tolerance and the results share.
+
+A heading can't have a digit, and must mean degrees. Leave spaces, tabs and the characters `()[]_-/.` out of its first field. What's left, in either case, must be `angle` or `angles`, then perhaps `in`, then perhaps one of `deg`, `degs`, `degree`, `degrees`, `°` or `º`. So `Angles in [°]` passes, and `angle (gon)` and `angle_mdeg` exit with 2.
 
 A number of over 15 significant digits is rounded to about 16, after any whole turns are taken off an angle. Two kinds of number can't be held well enough, and make a bad line: an angle above 10,000 or below -10,000 that has more than 15 significant digits, and a radius below 1e-300. Zeros before the first other digit, or after the last one, don't count.
 
@@ -137,4 +139,4 @@ Shortening can cost a result its certificate, and so turn exit code 0 into 1. If
 - **The warning of an unmeasured stretch.** It's compared with trying every pair of points, with and without a filter, in full and shortened.
 - **That a certificate is found whenever there is one** whose directions are clearly apart, and that of centers that tie, the search picks one that has it.
 - **The report's text,** and the wording of the messages, including the range of the radii in a refusal. The printed zone, contacts and certificate are read back and checked against generated files, with and without a filter, in full and shortened, and the first zone against a million points too.
-- **The rest of the command:** that it opens the file that you named, takes a heading only before the readings and only for degrees, and gives the other exit codes, such as 1 for a last zone that isn't certified and 2 for a wrong command line. Some headings with another unit of angle do get through (see REVIEWS.md).
+- **The rest of the command:** that it opens the file that you named, takes a heading only before the readings and only for degrees, and gives the other exit codes, such as 1 for a last zone that isn't certified and 2 for a wrong command line.

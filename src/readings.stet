@@ -137,12 +137,16 @@ fn is_heading(first: [u8], second: [u8]) -> Bool {
   first.lower_ascii().starts_with("angle") and second.lower_ascii().starts_with("radius")
 }
 
-// Whether the angles' heading says "deg", or has no other word, as with "angle" or "Angles (°)".
+const punctuation = ascii_set(" \t()[]_-/.")
+const degree_units: List<Text> = ["deg", "degs", "degree", "degrees", "°", "º"]
+
+// Whether the angles' heading names degrees or no unit, as with "Angles in [°]" or "angle". All of
+// it must be known, since one more character can make another unit, as in "mdeg".
 fn means_degrees(heading: [u8]) -> Bool {
-  lower = heading.lower_ascii()
-  letters = lower.filter(byte => byte.is_letter())
-  lower.contains("deg")
-    or ["angle", "angles", "anglein", "anglesin"].any(word => letters == word.bytes)
+  words = heading.lower_ascii().filter(byte => not punctuation.has(byte))
+  rest = words.strip_prefix("angles") else words.strip_prefix("angle") else return false
+  unit = rest.strip_prefix("in") else rest
+  unit.is_empty() or degree_units.any(name => unit == name.bytes)
 }
 
 // The rest of this file says what a file means, for the claims. It shares no code with the parser.
