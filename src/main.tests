@@ -1245,3 +1245,63 @@ test "a heading in degrees is skipped" with scenarios {
     expect result.exit_code == 0 and result == run_command("- -t 0.0003", input: "\n{part}")
   })
 }
+
+const lost_certificate = "This zone is certified without --decimals."
+
+test "a certificate that --decimals loses to a repeated angle is pointed out" with scenarios {
+  part = """
+    0 150.0030; 45 150.0029; 90 150.0021; 135 150.0033; 180 150.0018
+    225 150.0021; 270 150.0033; 315 150.0034; 360 149.9990
+    """
+  expected = """
+    center x       -0.0014
+    center y        0.0000
+    outer radius  150.0045
+    inner radius  150.0003
+    gap             0.0042
+
+    9 points, with a swing of 1.09 (at most 5 is accepted)
+    not certified: no four contacts in different directions alternate between the circles
+    This zone is certified without --decimals.
+
+    2 outer contacts
+    line  angle    radius  distance
+       1      0   150.003  150.0044
+       8    315  150.0034  150.0044
+
+    2 inner contacts
+    line  angle    radius  distance
+       5    180  150.0018  150.0004
+       9    360   149.999  150.0004
+
+    """
+  with_tool(() => {
+    expect run_command("- -t 0.0003", input: unpacked(part)).exit_code == 0
+    expect run_command("- -t 0.0003 --decimals 4", input: unpacked(part))
+      == CommandResult { exit_code: 1, stdout: expected }
+  })
+}
+
+test "a lost certificate is pointed out after a tolerance that's too fine" with scenarios {
+  expected = """
+    center x      -0.0292
+    center y       0.0282
+    outer radius  12.5044
+    inner radius  12.4969
+    gap            0.0075
+
+    12 points, with a swing of 1.04 (at most 5 is accepted)
+    not certified: no four contacts in different directions alternate between the circles
+    A tolerance below 0.0003 is too fine for the printed digits.
+    This zone is certified without --decimals.
+
+    0 outer contacts
+
+    0 inner contacts
+
+    """
+  with_tool(() => {
+    expect run_command("- -t 0.00001 --decimals 4", input: unpacked(gauged))
+      == CommandResult { exit_code: 1, stdout: expected }
+  })
+}
