@@ -1305,3 +1305,22 @@ test "a lost certificate is pointed out after a tolerance that's too fine" with 
       == CommandResult { exit_code: 1, stdout: expected }
   })
 }
+
+// A zone may be certified in full, once it's shortened, both ways or neither.
+test "each report says just when --decimals cost its certificate" (seed: u32) with scenarios {
+  var rng = random.new(seed)
+  file = rough_part(5, edit rng).map(row => "{row.0} {row.1}\n").join("")
+  places = rng.between(0, 12)
+  tolerance = 10.0.powi(-places) * (rng.choice([1e-9, 0.3, 0.7, 1.1, 3.1]) else never)
+  command = "- -t {tolerance} --filter 5"
+  with_tool(() => {
+    full = run_command(command, input: file).stdout
+    short = run_command("{command} --decimals {places}", input: file).stdout
+    (before, after) = (full.split_text("filtered").list(), short.split_text("filtered").list())
+    expect not full.contains("--decimals")
+    for i in 0..2 {
+      is_lost = before[i].contains("\ncertified by") and after[i].contains("\nnot certified")
+      expect after[i].count("\n{lost_certificate}\n") == Int(is_lost)
+    }
+  })
+}
