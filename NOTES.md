@@ -1,7 +1,7 @@
 # Notes
 
 ## Open questions about the spec
-- **May `--decimals` cost a part its certificate?** We let it, since rules 1, 3 and 4 are about the circles as they're printed. With a tolerance below 3 in the last place, such as `-t 0.0001 --decimals 4`, a true contact can be too far from the shortened circle. The report then says so, and exits with 1 where it would have exited with 0. Keeping the full report's contacts instead would mean changing rule 3.
+None.
 
 ## Rules that must always hold
 1. Every point that I measured lies in the zone as it's printed, by its numbers as I wrote them and its true distance from the printed center.
@@ -47,5 +47,5 @@ With a filter, rule 1 is about the first zone. Rules 2 to 5 and 11 hold for the 
 - `--decimals D` takes a whole number from 0 to 12. It gives the center, the radii, the gap and the tables' distances to exactly D places, in both reports, unless they'd have D or fewer anyway. Zeros at the end are kept, there's no point if D is 0, and zero has no minus sign. The gap is the printed outer radius less the printed inner one.
 - It shortens no other number, and changes no filtered point, swing or refusal.
 - The shortened center is the full one rounded to the nearest, with a half going away from zero. The circles are drawn again around it, and rounded away from the points, even from one that would lie just on them. So radii of 25 and 25.002 give 24.9999 and 25.0021 at 4 places, and a part that's far smaller than the last place gets radii of 0 and 1 in that place.
-- The contacts, their distances and the certificate are those of the shortened zone, and that certificate decides between exit codes 0 and 1.
+- The contacts, their distances and the certificate are those of the shortened zone, and that certificate decides between exit codes 0 and 1. So the option may cost a certificate, which must be true of the sheet as it's printed.
 - With a filter, the first shortened zone is drawn around the filtered points too, for rule 8. Rarely, that moves one of its circles out by 1 in the last place.

@@ -76,7 +76,7 @@ gap            0.0066
 
 The shortened report is true as it's printed. The center is rounded to the nearest, and the circles are drawn again around it and rounded away from the points. With a filter, the first zone is drawn around the filtered points too. The gap is the outer radius less the inner one, and can be up to about 3.4 in the last place wider than the full gap.
 
-The contacts and the certificate are those of the shortened circles, so **use a tolerance of at least 3 in the last place**, such as 0.0003 for 4 places. A finer one can miss true contacts, and the result may then be not certified, with exit code 1.
+The contacts and the certificate are those of the shortened circles, so **use a tolerance of at least 3 in the last place**, such as 0.0003 for 4 places. A finer one can miss true contacts, and the result may then be not certified, with exit code 1. Repeated angles can cause that even at the advised tolerance. Whenever a zone is certified in full and not once it's shortened, its report adds `This zone is certified without --decimals.`
 
 A limit is still judged on the gap as it's printed without this option. So a gap of 0.00326, shown as 0.0033, is over a limit of 0.003 and within a limit of 0.00328.
 
@@ -121,7 +121,7 @@ All of the proofs share these limits:
 - It holds every one of its points, and the first zone holds the filtered points too. Each circle is within 1.1 in the last place of one of those points.
 - Its contacts are exactly its points that are within the tolerance of a circle, and any certificate is true of it, as above.
 
-Shortening can cost a result its certificate, and so turn exit code 0 into 1. If the last place is over 1,000 times the part's radius, the shortened zone is only tested.
+Shortening can cost a result its certificate, and so turn exit code 0 into 1. A zone is marked as having lost its certificate exactly when it has. If the last place is over 1,000 times the part's radius, the shortened zone is only tested.
 
 **A refusal** happens only for its stated reason: fewer than 4 different angles, a swing that isn't at most 5, no center found near the part or, with a filter, a reading with no other angle near it. Measuring each of those is only tested. Too few angles is reported before any other reason, with their count. The file's own refusals come before the filter's. A refusal exits with 3, and no zone is printed.
 
@@ -133,7 +133,7 @@ Shortening can cost a result its certificate, and so turn exit code 0 into 1. If
 - **That an angle that's too long is refused,** and that the limits on an angle and a radius go by the digits as they were written.
 - **Whether two angles are the same.** It's compared with whole numbers of any size, on angles of up to 400 decimal places.
 - **Working out the filtered points,** which is compared with weighing every pair by the formula, and on one hard case with a 40-digit calculation, and **that filtering never widens the gap** by more than 4 in the last digit.
-- **That shortening widens a gap by less than 3.5 in the last place,** and that a tolerance of over 3 in that place still certifies a well spread part. That can fail when repeated readings at one angle make up the gap (see REVIEWS.md).
+- **That shortening widens a gap by less than 3.5 in the last place,** and that a tolerance of over 3 in that place still certifies a well spread part. That can fail when repeated readings at one angle make up the gap.
 - **Finding a reading that has no other angle near it.** It's compared with trying every pair, in whole numbers of any size.
 - **Working out the swing.** It's compared with trying every direction, and so is the choice between a zone and a refusal. Small errors are added to a perfect part's readings, to see that the center stays put.
 - **The warning of an unmeasured stretch.** It's compared with trying every pair of points, with and without a filter, in full and shortened.

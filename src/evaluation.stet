@@ -28,6 +28,7 @@ pub data Evaluation {
   outer_contacts: List<Int>,
   inner_contacts: List<Int>,
   certificate: Certificate?,
+  lost_certificate: Bool = false,  // whether it has none only because it was shortened
 }
 
 // The zone holds every point, and neither circle is more than 1.1 steps from one. It's in whole

@@ -60,10 +60,15 @@ fn certification(found: Evaluation, readings: [Reading]) -> Text {
     return "certified by lines {lines[0]} (outer), {lines[1]} (inner), {lines[2]} (outer) and {lines[3]} (inner)"
   }
 
-  reason = "not certified: no four contacts in different directions alternate between the circles"
+  var text = "not certified: no four contacts in different directions alternate between the circles"
   finest_tolerance = finest_tolerance_steps * found.scale.step
-  if found.tolerance >= finest_tolerance { return reason }
-  "{reason}\nA tolerance below {found.scale.format(finest_tolerance)} is too fine for the printed digits."
+  if found.tolerance < finest_tolerance {
+    finest = found.scale.format(finest_tolerance)
+    text.add("\nA tolerance below {finest} is too fine for the printed digits.")
+  }
+
+  if found.lost_certificate { text.add("\nThis zone is certified without --decimals.") }
+  text
 }
 
 fn contact_table(circle: Str, contacts: [Int], found: Evaluation, readings: [Reading]) -> Text {

@@ -13,6 +13,7 @@ import ./zone { Zone, holds, is_near, lists_contacts }
 pub type Decimals = Int where 0 <= it <= 12
 
 // Whether `short` has the same points and swing, with a zone that's true of them in its own steps.
+// It's marked as having lost its certificate just if it has.
 spec fn is_redrawn(short: Evaluation, full: Evaluation, also_held: [Point]) -> Bool {
   (zone, points, step) = (short.zone, short.points, short.scale.step)
   points == full.points
@@ -28,6 +29,7 @@ spec fn is_redrawn(short: Evaluation, full: Evaluation, also_held: [Point]) -> B
     and lists_contacts(short.outer_contacts, zone, :outer, points, short.tolerance)
     and lists_contacts(short.inner_contacts, zone, :inner, points, short.tolerance)
     and if short.certificate is some(cited) { certifies(cited, zone, points, short.tolerance) }
+    and short.lost_certificate == (full.certificate is not none and short.certificate is none)
 }
 
 spec fn is_rounded(short: Int, full: Int, step: Int) -> Bool {
@@ -81,7 +83,9 @@ fn redraw(full: Evaluation, also_held: [Point], scale: Scale, tolerance: Length)
 
   center = Point { x: scale.round(full.zone.center.x), y: scale.round(full.zone.center.y) }
   zone = Zone.around(center, full.points + also_held, scale.step)
-  with_contacts(scale, full.points, tolerance, zone, full.coverage)
+  var short = with_contacts(scale, full.points, tolerance, zone, full.coverage)
+  short.lost_certificate = full.certificate is not none and short.certificate is none
+  short
 }
 
 // Returns the tolerance in whole ticks. If the step was cut down to fit on the grid, that took a
