@@ -1324,3 +1324,16 @@ test "each report says just when --decimals cost its certificate" (seed: u32) wi
     }
   })
 }
+
+// Centers tie here, since the readings at 0° and 360° make up the gap. The origin is one of them,
+// and has no certificate.
+test "a reading that creeps up by one count is certified, in either order" with scenarios {
+  tolerance = each("0.00001", "0.0001")
+  lines = List.filled_by(19, i => "{20 * i} {if i < 2 { "300" } else { "300.0001" }}\n")
+  with_tool(() => {
+    for file in [lines.join(""), lines.reversed().join("")] {
+      result = run_command("- -t {tolerance}", input: file)
+      expect result.exit_code == 0 and printed_zone(result.stdout).gap == 0.000100002
+    }
+  })
+}
