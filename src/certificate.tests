@@ -1,3 +1,5 @@
+import random
+
 const center = Point { x: 7, y: -3 }
 const ring = Zone { center, inner: 1000, outer: 1100 }
 
@@ -71,4 +73,21 @@ test "finds a certificate whenever there is one" (spots: Spots, is_loose: Bool) 
 
 fn headings(spots: Spots, place: Place, is_loose: Bool) -> List<Heading> {
   spots.filter(spot => spot.0 == place or (is_loose and spot.0 == :middle)).map(spot => spot.1)
+}
+
+// So near the center, a point's distance decides whether its direction is clear of another's.
+test "the order of the points doesn't decide whether there's a certificate" (seed: u32) {
+  var rng = random.new(seed)
+  for _ in 0..100 {
+    var points = List<Point>()
+    for _ in 0..5 {
+      (x, y) = (rng.between(-9, 9), rng.between(-9, 9))
+      for times in [1, 4] {
+        points.push(Point { x: center.x + times * x, y: center.y + times * y })
+      }
+    }
+
+    zone = Zone.around(center, points)
+    expect (certify(zone, points, 2000) is none) == (certify(zone, points.reversed(), 2000) is none)
+  }
 }

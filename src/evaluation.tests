@@ -231,3 +231,29 @@ test "one slipped decimal point, or one dropout, doesn't stall the search" {
   expect printed(found, found.zone.gap()).is_near(gap, 0.0003)
   expect found.certificate is not none
 }
+
+// A large, nearly perfect part, whose reading changes by a count now and then. The gauge goes on
+// past a full turn, so two readings at one angle often make up the gap, and many centers tie.
+fn creeping_readings(edit rng: random.Rng) -> List<Reading> {
+  per_turn = rng.choice([4, 6, 8, 12, 18, 36]) else never
+  var counts = rng.choice([250_000, 3_000_000, 9_000_000]) else never
+  polar(List.filled_by(per_turn + rng.between(1, 3), i => {
+    if rng.below(per_turn) < 2 { counts += rng.choice([-1, 1]) else never }
+    (F64(i * 360 / per_turn), F64.from_decimal(counts, -4))
+  }))
+}
+
+test "the order of the readings changes neither the zone nor whether it's certified" (seed: u32) {
+  var rng = random.new(seed)
+  tolerance = rng.choice([1e-9, 1e-5, 1e-4]) else never
+  for readings in [creeping_readings(edit rng), gauge_readings(seed)] {
+    found = evaluate(readings, tolerance)
+    var shuffled = copy readings
+    rng.shuffle(edit shuffled)
+    for reordered in [readings.reversed(), shuffled] {
+      again = evaluate(reordered, tolerance)
+      expect again.zone == found.zone
+      expect (again.certificate is none) == (found.certificate is none)
+    }
+  }
+}

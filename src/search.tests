@@ -232,8 +232,8 @@ test "the center is right even where the bisectors are nearly parallel" {
   expect_thinnest(readings.map(((angle, radius)) => around(0.0, 0.0, angle.to_radians(), radius)))
 }
 
-fn can_certify(center: Point, points: [Point]) -> Bool {
-  certify(Zone.around(center, points), points, 100 * ticks_per_step) is not none
+fn can_certify(center: Point, points: [Point], tolerance: Int = 100 * ticks_per_step) -> Bool {
+  certify(Zone.around(center, points), points, tolerance) is not none
 }
 
 fn printed(coordinate: Integer) -> Coordinate {
@@ -255,6 +255,29 @@ test "if any thinnest ring can be certified, the one that's found can" (seed: u3
   })
 
   expect can_certify(best_center(points) else never, points) or not is_possible
+}
+
+// The first and last readings are at one angle, and make up the gap. A certificate may then need a
+// point that's only within the tolerance of its circle.
+test "if a tied ring can be certified at some tolerance, the one that's found can" (seed: u32) {
+  var rng = random.new(seed)
+  (count, start) = (rng.between(5, 9), rng.float() * 6.3)
+  (jump_at, jump) = (rng.between(1, count), rng.choice([-1e-6, 1e-6]) else never)
+  points = List.filled_by(count + 1, i => {
+    angle = start + (360.0 * F64(i % count) / F64(count)).to_radians()
+    around(0.0, 0.0, angle, if i < jump_at { 5.0 } else { 5.0 + jump })
+  })
+
+  least = least_gaps(points).near
+  tied = every_center(points)
+    .filter(((x, y)) => exact_gap(points, x, y) <= least + 2.0)
+    .map(((x, y)) => Point { x: printed(x), y: printed(y) })
+  found = best_center(points) else never
+  for tenths in 1..=10 {
+    tolerance = tenths * 10_000_000
+    is_possible = tied.any(center => can_certify(center, points, tolerance))
+    expect can_certify(found, points, tolerance) or not is_possible
+  }
 }
 
 // The test's time limit is part of what it checks.
