@@ -15,6 +15,7 @@ None.
 9. Given a limit, a report exits with 0 only if its last zone is certified and within that limit, going by the gap with all of its digits.
 10. `--decimals` never changes whether a part is within its limit or over it.
 11. A report with an unmeasured stretch of over 100.0 degrees always says so.
+12. The order of my readings never changes whether the unfiltered zone is certified.
 
 With a filter, rule 1 is about the first zone. Rules 2 to 5 and 11 hold for the filtered points and their zone as well. With `--decimals`, rules 1 to 4 and 8 hold for the shortened numbers.
 
@@ -35,7 +36,7 @@ With a filter, rule 1 is about the first zone. Rules 2 to 5 and 11 hold for the 
 - Two contacts in one direction don't alternate, and nor do two whose directions are so close that rounding could have parted them (a few trillionths of a degree, on a round part). So when repeated readings at one angle make up the whole gap, a true minimum zone can be reported as not certified, mostly where the gap is below a millionth of the radius.
 - Contacts are listed in the file's order. One that touches both circles is in both lists.
 - The certificate names its four contacts counterclockwise, starting with an outer one.
-- If several centers tie for the thinnest zone, just one is reported, by choice one that can be certified.
+- If several centers tie for the thinnest zone, just one is reported, and it's the same one in any order of the readings. Of those with two points on each circle, it's by choice the one that can be certified at the finest tolerance, down to 3 in the last digit.
 - If a straight band, or a ring with a very distant center, holds the points more tightly than any ring near them, they're refused.
 - `--filter N` takes a whole number from 5 to 5000. Each filtered point keeps its direction from the first zone's center, as it's printed without `--decimals`. Its distance is the mean of all the points' distances, weighted by exp(-(π × N × D / 360)² / ln 2) for a direction that's D degrees away. Repeats count, and nothing is filled in.
 - A file is too sparse to filter if some reading has no different angle within 60/N degrees, going by every digit that was written, less whole turns. Exactly 60/N is near enough. The other refusals of the file come first.

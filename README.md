@@ -137,6 +137,7 @@ Shortening can cost a result its certificate, and so turn exit code 0 into 1. A 
 - **Finding a reading that has no other angle near it.** It's compared with trying every pair, in whole numbers of any size.
 - **Working out the swing.** It's compared with trying every direction, and so is the choice between a zone and a refusal. Small errors are added to a perfect part's readings, to see that the center stays put.
 - **The warning of an unmeasured stretch.** It's compared with trying every pair of points, with and without a filter, in full and shortened.
-- **That a certificate is found whenever there is one** whose directions are clearly apart, and that of centers that tie, the search picks one that has it.
+- **That a certificate is found whenever there is one** whose directions are clearly apart, and that of tied rings with two points on each circle, the search picks one that has it.
+- **That the order of the lines** changes neither the unfiltered zone nor whether it's certified.
 - **The report's text,** and the wording of the messages, including the range of the radii in a refusal. The printed zone, contacts and certificate are read back and checked against generated files, with and without a filter, in full and shortened, and the first zone against a million points too.
 - **The rest of the command:** that it opens the file that you named, takes a heading only before the readings and only for degrees, and gives the other exit codes, such as 1 for a last zone that isn't certified and 2 for a wrong command line.

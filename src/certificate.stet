@@ -83,6 +83,13 @@ fn comes_before(center: Point, a: Point, b: Point) -> Bool {
   cross(center, a, b) > 0
 }
 
+// Orders points by their angle, and then the farther first, since its direction is the clearer. No
+// two different points tie, so a choice that goes by this doesn't depend on the file's order.
+pub fn precedes(center: Point, a: Point, b: Point) -> Bool {
+  if comes_before(center, b, a) { return false }
+  comes_before(center, a, b) or a.squared_distance(center) > b.squared_distance(center)
+}
+
 // Whether a and b are in the same direction, as far as the grid can tell.
 fn is_in_line(center: Point, a: Point, b: Point) -> Bool {
   dot = i128(a.x - center.x) * (b.x - center.x) + i128(a.y - center.y) * (b.y - center.y)
@@ -118,7 +125,7 @@ fn next_contact(
     // A point at the center has no direction.
     if point == zone.center or not zone.touches(circle, point, tolerance) { continue }
     if after is some(previous) and not comes_before(zone.center, previous, point) { continue }
-    if found is some(best) and not comes_before(zone.center, point, points[best]) { continue }
+    if found is some(best) and not precedes(zone.center, point, points[best]) { continue }
     if after is some(previous) and is_in_line(zone.center, previous, point) { continue }
     found = i
   }

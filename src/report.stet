@@ -5,9 +5,7 @@ import ./evaluation { Evaluation, Refusal, min_angles }
 import ./gaussian { Cutoff }
 import ./inspection { Inspection, Refused, readings_per_wave }
 import ./readings { Reading }
-
-// Rounding the center and then a radius can leave a true contact 2.6 steps from its circle.
-const finest_tolerance_steps = 3
+import ./zone { finest_tolerance_steps }
 
 // A report warns of an unmeasured stretch of more degrees than this.
 const max_quiet_stretch = 100.0

@@ -3,9 +3,10 @@
 // A few of the points, the working set, are solved completely, by trying every place where their
 // best center could be. No ring around all the points can be thinner than that one. So if it holds
 // them all it's the answer, and otherwise the points that stick out most join the working set.
-import ./certificate { goes_around }
+import ./certificate { certify, goes_around, precedes }
 import ./grid { Coordinate, Point, max_coordinate, ticks_per_step }
 import ./pairs { Pair, add_point }
+import ./zone { Zone, finest_tolerance_steps }
 
 // Gaps that differ by no more than this many ticks are equal, as far as floats can tell.
 const slack = 10.0
@@ -59,6 +60,28 @@ fn Center.height(self, point: Point) -> F64 {
   (@w * (x * x + y * y) - 2.0 * (x * @x + y * @y)) / sum
 }
 
+// Returns the nearest point and the farthest, which are the same in any order of the points.
+fn Center.extremes(self, points: [Point]) -> (Point, Point) {
+  require points.size > 0
+
+  origin = Point { x: 0, y: 0 }
+  var nearest = points[0], farthest = points[0], low = F64.infinity(), high = -F64.infinity()
+  for point in points {
+    height = @height(point)
+    if height < low or (height == low and precedes(origin, point, nearest)) {
+      nearest = point
+      low = height
+    }
+
+    if height > high or (height == high and precedes(origin, point, farthest)) {
+      farthest = point
+      high = height
+    }
+  }
+
+  (nearest, farthest)
+}
+
 fn Center.nearest_step(self) -> Point? {
   if @w == 0.0 { return none }
   Point { x: try round_to_step(@x / @w), y: try round_to_step(@y / @w) }
@@ -105,9 +128,10 @@ fn Ring.holding(self, points: [Point]) -> Ring? {
 // Two radii at one angle can make the gap almost level over a whole region, where rounding would
 // pick the winner. So a ring that its pairs pin down, which can be certified, wins any tie.
 fn Ring.score(self) -> F64 {
-  is_pinned = @alternates and @gap() <= @pairs_gap + slack
-  if is_pinned { @gap() } else { @gap() + slack }
+  if @is_pinned() { @gap() } else { @gap() + slack }
 }
+
+fn Ring.is_pinned(self) -> Bool { @alternates and @gap() <= @pairs_gap + slack }
 
 // `rings` has every ring that could be the best for the points. They're kept from one round to the
 // next, because one wild reading can make rings all around the part nearly tie, and then most of
@@ -163,18 +187,62 @@ pub fn best_center(points: [Point]) -> Point? {
   }
 
   var working = WorkingSet {}
-  var center = Center { x: 0.0, y: 0.0, w: 1.0 }, working_gap = 0.0
-  loop {
-    nearest = points.min_by(point => center.height(point)) else never
-    farthest = points.max_by(point => center.height(point)) else never
-    gap = center.height(farthest) - center.height(nearest)
-    if gap <= working_gap + slack { return center.nearest_step() }
-
-    // At least one of these is new, or the gap would be the working set's own. So the loop ends.
-    working.add(nearest)
-    working.add(farthest)
+  var best = Ring { center: Center { x: 0.0, y: 0.0, w: 1.0 }, low: 0.0, high: 0.0, pairs_gap: 0.0 }
+  while working.add_outliers(best, points) {
     best = working.rings.min_by(ring => ring.score()) else panic("any points fit in a band")
-    center = best.center
-    working_gap = best.gap()
   }
+
+  center = try best.center.nearest_step()
+  if best.is_pinned() { return center }
+  easiest_to_certify(working.tied_centers(center, best.gap(), points), points)
+}
+
+// If the ring doesn't hold all the points, adds the two that stick out most, and returns true. At
+// least one of those is new, since the ring holds the working set. So a loop around this ends.
+fn WorkingSet.add_outliers(edit self, ring: Ring, points: [Point]) -> Bool {
+  require points.size > 0
+
+  (nearest, farthest) = ring.center.extremes(points)
+  gap = ring.center.height(farthest) - ring.center.height(nearest)
+  if gap <= ring.gap() + slack { return false }
+
+  @add(nearest)
+  @add(farthest)
+  true
+}
+
+// Returns `first`, and the centers of the other rings that hold all the points in the same gap.
+fn WorkingSet.tied_centers(edit self, first: Point, gap: F64, points: [Point]) -> List<Point> {
+  require points.size > 0
+
+  var centers: List<Point> = [first]
+  loop {
+    untried = @rings.first_where(ring => {
+      ring.gap() <= gap + slack and ring.center.nearest_step() is some(at) and not centers.has(at)
+    })
+
+    ring = untried else return centers
+    if not @add_outliers(ring, points) { centers.push(ring.center.nearest_step() else never) }
+  }
+}
+
+// Returns the center that can be certified at the finest tolerance. That one serves at any
+// tolerance at which another would, so the user's own needn't change the zone.
+fn easiest_to_certify(centers: [Point], points: [Point]) -> Point {
+  require centers.size > 0, points.size > 0
+
+  var zones = centers.map(center => Zone.around(center, points))
+  var too_fine = finest_tolerance_steps * ticks_per_step - 1, enough = zones[0].gap()
+  while zones.size > 1 and enough - too_fine > 1 {
+    tolerance = (too_fine + enough) / 2
+    certified = zones.filter(zone => certify(zone, points, tolerance) is not none)
+    if certified.is_empty() {
+      too_fine = tolerance
+    } else {
+      enough = tolerance
+      zones = certified
+    }
+  }
+
+  zones[0].center
 }

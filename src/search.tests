@@ -1,7 +1,7 @@
 import big { Integer }
 import random
 import ./certificate { certify }
-import ./zone { Zone }
+import ./zone { Circle, Zone }
 
 // About the size of a real part on the grid, in ticks.
 const unit = 1e14
@@ -257,6 +257,12 @@ test "if any thinnest ring can be certified, the one that's found can" (seed: u3
   expect can_certify(best_center(points) else never, points) or not is_possible
 }
 
+// Any other ring could be made thinner by moving its center, if only by far less than a tick.
+fn has_two_on_each_circle(center: Point, points: [Point]) -> Bool {
+  zone = Zone.around(center, points)
+  Circle.all.all(circle => zone.contacts(circle, points, 3 * ticks_per_step).size >= 2)
+}
+
 // The first and last readings are at one angle, and make up the gap. A certificate may then need a
 // point that's only within the tolerance of its circle.
 test "if a tied ring can be certified at some tolerance, the one that's found can" (seed: u32) {
@@ -272,6 +278,7 @@ test "if a tied ring can be certified at some tolerance, the one that's found ca
   tied = every_center(points)
     .filter(((x, y)) => exact_gap(points, x, y) <= least + 2.0)
     .map(((x, y)) => Point { x: printed(x), y: printed(y) })
+    .filter(center => has_two_on_each_circle(center, points))
   found = best_center(points) else never
   for tenths in 1..=10 {
     tolerance = tenths * 10_000_000

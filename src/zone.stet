@@ -5,6 +5,9 @@ import ./grid { Length, Point, Step, exact_square, ticks_per_step }
 // put on the grid, so the zone also holds the points as they were written.
 const clearance = 100
 
+// Rounding the center and then a radius can leave a true contact 2.6 steps from its circle.
+pub const finest_tolerance_steps = 3
+
 // The radii are whole steps, so they're printed without further rounding.
 pub data Zone { center: Point, inner: Length, outer: Length }
 pub type Circle = outer | inner
