@@ -1,0 +1,32 @@
+#!/bin/sh
+# Gives the built program, $PROGRAM, half a minute for each large file with one wild reading.
+set -eu
+
+# Writes $1 readings at even angles, of a part that's $2 off center, with up to $3 counts of noise
+# either way. The one at 120° is multiplied by $4. The gauge reads to $5 places, or else to 4.
+part() {
+  echo "part $*"
+  awk -v count="$1" -v offset="$2" -v noise="$3" -v slip="$4" -v places="${5:-4}" 'BEGIN {
+    srand(1); pi = atan2(0, -1)
+    for (i = 0; i < count; i++) {
+      radius = 25 + offset * cos(2 * pi * i / count - 1)
+      radius += (int(rand() * (2 * noise + 1)) - noise) / 10 ^ places
+      printf "%.5f %." places "f\n", 360 * i / count, radius * (i == int(count / 3) ? slip : 1)
+    }
+  }' > part
+}
+
+# The answer is a certified zone, or a refusal that names the wild line.
+check() {
+  part "$@"
+  code=0
+  timeout 30 "$PROGRAM" part --tolerance 0.0003 > report 2> refusal || code=$?
+  case $code in
+    0) grep -q "^$1 points" report ;;
+    3) grep -qF "(line $(($1 / 3 + 1)))" refusal ;;
+    *) echo "exit code $code"; exit 1 ;;
+  esac
+}
+
+check 36000 0.01 0 10
+check 360000 0 2 10
