@@ -30,3 +30,13 @@ check() {
 
 check 36000 0.01 0 10
 check 360000 0 2 10
+
+# The time mustn't hang on how wild the reading is, how well the part is centered, or its noise.
+for slip in 0.001 0.1 1.01 3 4 10 100 1000; do
+  for offset in 0 0.01 3; do
+    for noise in 0 1 20; do check 36000 $offset $noise $slip; done
+    check 36000 $offset 0 $slip 12
+  done
+done
+
+check 1000000 0 2 10
