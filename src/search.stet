@@ -3,135 +3,11 @@
 // A few of the points, the working set, are solved completely, by trying every place where their
 // best center could be. No ring around all the points can be thinner than that one. So if it holds
 // them all it's the answer, and otherwise the points that stick out most join the working set.
-import ./certificate { certify, goes_around, precedes }
-import ./grid { Coordinate, Point, max_coordinate, ticks_per_step }
+import ./certificate { certify }
+import ./grid { Point, ticks_per_step }
 import ./pairs { Pair, add_point }
+import ./rings { Center, Ring, band_along, ring_through, slack }
 import ./zone { Zone, finest_tolerance_steps }
-
-// Gaps that differ by no more than this many ticks are equal, as far as floats can tell.
-const slack = 10.0
-
-// A ring is dropped for good only by a margin that's far more than rounding could explain.
-const clear_margin = 10.0 * slack
-
-// The center (x / w, y / w), where w >= 0. When w is 0 it's infinitely far away, and its ring is a
-// straight band. A working set's best ring can be such a band even if the part is round.
-data Center { x: F64, y: F64, w: F64 }
-
-// The centers for which a * x + b * y + c * w == 0.
-data Line { a: F64, b: F64, c: F64 }
-
-// The centers that are infinitely far away.
-const horizon = Line { a: 0.0, b: 0.0, c: 1.0 }
-
-// The centers that are equally far from two different points.
-fn bisector(pair: Pair) -> Line {
-  (p, q) = (pair.p, pair.q)
-  a = F64(p.x - q.x)
-  b = F64(p.y - q.y)
-  Line { a, b, c: -(a * F64(p.x + q.x) + b * F64(p.y + q.y)) / 2.0 }
-}
-
-// Returns none if the lines are the same.
-fn Line.crossing(self, other: Line) -> Center? {
-  x = determinant(@b, @c, other.b, other.c)
-  y = determinant(@c, @a, other.c, other.a)
-  w = determinant(@a, @b, other.a, other.b)
-  if x == 0.0 and y == 0.0 and w == 0.0 { return none }
-  if w < 0.0 { Center { x: -x, y: -y, w: -w } } else { Center { x, y, w } }
-}
-
-// Returns a * d - b * c, by Kahan's method, which is right to the last digit or two. For lines that
-// are nearly parallel the products nearly cancel, and their rounding would put the crossing many
-// steps away from either line.
-fn determinant(a: F64, b: F64, c: F64, d: F64) -> F64 {
-  product = b * c
-  a.mul_add(d, -product) - b.mul_add(c, -product)
-}
-
-// Returns how much farther the point is from this center than the origin is. Subtracting the two
-// distances would lose every digit for a distant center, so this divides their squares' difference
-// by their sum.
-fn Center.height(self, point: Point) -> F64 {
-  (x, y) = (F64(point.x), F64(point.y))
-  (dx, dy) = (x * @w - @x, y * @w - @y)
-  sum = (dx * dx + dy * dy).sqrt() + (@x * @x + @y * @y).sqrt()
-  if sum == 0.0 { return 0.0 }  // The point and the center are both at the origin.
-  (@w * (x * x + y * y) - 2.0 * (x * @x + y * @y)) / sum
-}
-
-// Returns the nearest point and the farthest, which are the same in any order of the points.
-fn Center.extremes(self, points: [Point]) -> (Point, Point) {
-  require points.size > 0
-
-  origin = Point { x: 0, y: 0 }
-  var nearest = points[0], farthest = points[0], low = F64.infinity(), high = -F64.infinity()
-  for point in points {
-    height = @height(point)
-    if height < low or (height == low and precedes(origin, point, nearest)) {
-      nearest = point
-      low = height
-    }
-
-    if height > high or (height == high and precedes(origin, point, farthest)) {
-      farthest = point
-      high = height
-    }
-  }
-
-  (nearest, farthest)
-}
-
-fn Center.nearest_step(self) -> Point? {
-  if @w == 0.0 { return none }
-  Point { x: try round_to_step(@x / @w), y: try round_to_step(@y / @w) }
-}
-
-fn round_to_step(ticks: F64) -> Coordinate? {
-  max_steps = max_coordinate / ticks_per_step
-  steps = try (ticks / F64(ticks_per_step)).round().to_int(-max_steps, max_steps)
-  steps * ticks_per_step
-}
-
-// Whether the two pairs alternate around this center, clearly enough to be certified.
-fn Center.sees_alternating(self, outer: Pair, inner: Pair) -> Bool {
-  printed = @nearest_step() else return false
-  goes_around(printed, outer.p, inner.p, outer.q, inner.q)
-    or goes_around(printed, outer.p, inner.q, outer.q, inner.p)
-}
-
-// The thinnest ring around a center that holds the working set.
-data Ring {
-  center: Center,
-  low: F64 = F64.infinity(),    // the nearest point's height
-  high: F64 = -F64.infinity(),  // the farthest point's
-  pairs_gap: F64,               // the gap between the pairs that chose this center
-  alternates: Bool = false,     // whether those pairs could certify it
-}
-
-fn Ring.gap(self) -> F64 { @high - @low }
-
-// Widens the ring to hold the points. Returns none once that takes a circle clear of its pair,
-// since the center then can't be the best, whatever other points join.
-fn Ring.holding(self, points: [Point]) -> Ring? {
-  var ring = self
-  for point in points {
-    height = @center.height(point)
-    ring.low = min(ring.low, height)
-    ring.high = max(ring.high, height)
-    if ring.gap() > @pairs_gap + clear_margin { return none }
-  }
-
-  ring
-}
-
-// Two radii at one angle can make the gap almost level over a whole region, where rounding would
-// pick the winner. So a ring that its pairs pin down, which can be certified, wins any tie.
-fn Ring.score(self) -> F64 {
-  if @is_pinned() { @gap() } else { @gap() + slack }
-}
-
-fn Ring.is_pinned(self) -> Bool { @alternates and @gap() <= @pairs_gap + slack }
 
 // `rings` has every ring that could be the best for the points. They're kept from one round to the
 // next, because one wild reading can make rings all around the part nearly tie, and then most of
@@ -162,21 +38,6 @@ fn WorkingSet.add(edit self, point: Point) {
   }
 }
 
-// The best ring has a pair of points on each circle, so its center is where their bisectors cross.
-fn ring_through(outer: Pair, inner: Pair, points: [Point]) -> Ring? {
-  center = try bisector(inner).crossing(bisector(outer))
-  (low, high) = (center.height(inner.p), center.height(outer.p))
-  ring = try Ring { center, low, high, pairs_gap: high - low }.holding(points)
-  Ring { ..ring, alternates: center.sees_alternating(outer, inner) }
-}
-
-// The best band has a pair on one edge, so its center is where their bisector meets the horizon.
-// There's just one for each pair, so they're all kept.
-fn band_along(pair: Pair, points: [Point]) -> Ring {
-  center = bisector(pair).crossing(horizon) else panic("a bisector isn't the horizon")
-  Ring { center, pairs_gap: F64.infinity() }.holding(points) else panic("a band has no limit")
-}
-
 // Returns the center of the minimum zone, to the nearest step. Returns none if it's off the grid,
 // which means that the points are nearly in a straight line.
 pub fn best_center(points: [Point]) -> Point? {
@@ -188,6 +49,7 @@ pub fn best_center(points: [Point]) -> Point? {
 
   var working = WorkingSet {}
   var best = Ring { center: Center { x: 0.0, y: 0.0, w: 1.0 }, low: 0.0, high: 0.0, pairs_gap: 0.0 }
+
   while working.add_outliers(best, points) {
     best = working.rings.min_by(ring => ring.score()) else panic("any points fit in a band")
   }

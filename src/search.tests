@@ -1,6 +1,8 @@
 import big { Integer }
 import random
 import ./certificate { certify }
+import ./grid { Coordinate, max_coordinate }
+import ./rings { round_to_step }
 import ./zone { Circle, Zone }
 
 // About the size of a real part on the grid, in ticks.
