@@ -8,13 +8,31 @@ import ./zone { Circle }
 // A circle through p and q has its center on their bisector, some multiple t of half their distance
 // to the left of the line from p to q. Those with t from `low` to `high` have all the other points
 // on the zone's side.
-pub type Pair { pub readonly p: Point, pub readonly q: Point, low: F64, high: F64 }
+pub type Pair {
+  pub readonly p: Point,
+  pub readonly q: Point,
+  pub readonly low: F64,
+  pub readonly high: F64,
+}
+
+pub fn Pair.new(p: Point, q: Point) -> Pair {
+  Pair { p, q, low: -F64.infinity(), high: F64.infinity() }
+}
+
+// Positive if the point is outside the smallest circle through p and q.
+pub fn Pair.dot(self, point: Point) -> i128 {
+  i128(point.x - @p.x) * (point.x - @q.x) + i128(point.y - @p.y) * (point.y - @q.y)
+}
+
+// Positive if the point is to the left of the line from p to q.
+pub fn Pair.cross(self, point: Point) -> i128 {
+  i128(@q.x - @p.x) * (point.y - @p.y) - i128(@q.y - @p.y) * (point.x - @p.x)
+}
 
 // Drops the circles that have the point on the wrong side, and returns whether any are left.
 fn Pair.narrow(edit self, circle: Circle, point: Point) -> Bool {
   // The point is outside the circle when dot > t * cross.
-  dot = i128(point.x - @p.x) * (point.x - @q.x) + i128(point.y - @p.y) * (point.y - @q.y)
-  cross = i128(@q.x - @p.x) * (point.y - @p.y) - i128(@q.y - @p.y) * (point.x - @p.x)
+  (dot, cross) = (@dot(point), @cross(point))
   side = match circle {
     :inner => 1
     :outer => -1
@@ -34,12 +52,12 @@ fn Pair.narrow(edit self, circle: Circle, point: Point) -> Bool {
 pub fn add_point(edit pairs: List<Pair>, circle: Circle, earlier: [Point], point: Point) {
   pairs = pairs.filter_map(pair => narrowed(pair, circle, [point]))
   for other in earlier {
-    pair = Pair { p: point, q: other, low: -F64.infinity(), high: F64.infinity() }
-    pairs.push(narrowed(pair, circle, earlier) else continue)
+    pairs.push(narrowed(Pair(point, other), circle, earlier) else continue)
   }
 }
 
-fn narrowed(take pair: Pair, circle: Circle, points: [Point]) -> Pair? {
+// Returns the pair with just the circles that the points allow, or none if they allow none.
+pub fn narrowed(take pair: Pair, circle: Circle, points: [Point]) -> Pair? {
   for point in points {
     if not pair.narrow(circle, point) { return none }
   }
