@@ -48,13 +48,14 @@ fn determinant(a: F64, b: F64, c: F64, d: F64) -> F64 {
 // Returns how much farther the point is from this center than the origin is. Subtracting the two
 // distances would lose every digit for a distant center, so this divides their squares' difference
 // by their sum.
-pub fn Center.height(self, point: Point) -> F64 {
-  (x, y) = (F64(point.x), F64(point.y))
+pub fn Center.height_at(self, x: F64, y: F64) -> F64 {
   (dx, dy) = (x * @w - @x, y * @w - @y)
   sum = (dx * dx + dy * dy).sqrt() + (@x * @x + @y * @y).sqrt()
   if sum == 0.0 { return 0.0 }  // The point and the center are both at the origin.
   (@w * (x * x + y * y) - 2.0 * (x * @x + y * @y)) / sum
 }
+
+pub fn Center.height(self, point: Point) -> F64 { @height_at(F64(point.x), F64(point.y)) }
 
 // Returns the nearest point and the farthest, which are the same in any order of the points.
 pub fn Center.extremes(self, points: [Point]) -> (Point, Point) {

@@ -1,0 +1,85 @@
+// Finds the nearest point to a center without looking at most of the others.
+//
+// The points are halved again and again, and each run of them gets a box. A box faces the origin,
+// so that it fits closely around a short arc of a round part.
+import ./grid { Point }
+import ./rings { Center }
+
+// A run of up to this many points isn't halved.
+const max_leaf = 16
+
+// The least and the greatest that some points measure along the unit vector (x, y).
+data Span { x: F64, y: F64, low: F64, high: F64 }
+
+fn Span.new(x: F64, y: F64, points: [Point]) -> Span {
+  var span = Span { x, y, low: F64.infinity(), high: -F64.infinity() }
+  for point in points {
+    span.low = min(span.low, span.measure(point))
+    span.high = max(span.high, span.measure(point))
+  }
+
+  span
+}
+
+fn Span.measure(self, point: Point) -> F64 { @x * F64(point.x) + @y * F64(point.y) }
+
+fn Span.length(self) -> F64 { @high - @low }
+
+// Returns the measure in the span that's nearest to the center's.
+fn Span.nearest(self, center: Center) -> F64 {
+  measure = @x * center.x + @y * center.y
+  if measure <= @low * center.w { return @low }
+  if measure >= @high * center.w { return @high }
+  measure / center.w
+}
+
+type Contents = few(List<Point>) | halves(Boxes, Boxes)
+
+pub type Boxes { radial: Span, across: Span, contents: Contents }
+
+// This reorders the points.
+pub fn Boxes.new(edit points: [Point]) -> Boxes {
+  require points.size > 0
+
+  middle = points.size / 2
+  angle = F64(points[middle].y).atan2(F64(points[middle].x))
+  radial = Span(angle.cos(), angle.sin(), points)
+  across = Span(-angle.sin(), angle.cos(), points)
+  if points.size <= max_leaf { return Boxes { radial, across, contents: :few(copy points) } }
+
+  longer = if radial.length() > across.length() { radial } else { across }
+  points.sort_by(point => longer.measure(point))
+  first = Boxes(edit points[..middle])
+  Boxes { radial, across, contents: :halves(first, Boxes(edit points[middle..])) }
+}
+
+// No point in the box has a smaller height, apart from a tick or so of rounding.
+fn Boxes.least_height(self, center: Center) -> F64 {
+  (u, v) = (@radial.nearest(center), @across.nearest(center))
+  center.height_at(u * @radial.x + v * @across.x, u * @radial.y + v * @across.y)
+}
+
+// The guess is any one of the points. A good one saves time.
+pub fn Boxes.nearest(self, center: Center, guess: Point) -> Point {
+  var nearest = guess, low = center.height(guess)
+  @improve(center, edit nearest, edit low)
+  nearest
+}
+
+fn Boxes.improve(self, center: Center, edit nearest: Point, edit low: F64) {
+  match @contents {
+    :few(points) => for point in points {
+      height = center.height(point)
+      if height < low {
+        nearest = point
+        low = height
+      }
+    }
+    :halves(first, second) => {
+      (a, b) = (first.least_height(center), second.least_height(center))
+      if a <= b and a < low { first.improve(center, edit nearest, edit low) }
+      if b < low { second.improve(center, edit nearest, edit low) }
+      if a > b and a < low { first.improve(center, edit nearest, edit low) }
+    }
+  }
+}
