@@ -29,6 +29,13 @@ pub fn Pair.cross(self, point: Point) -> i128 {
   i128(@q.x - @p.x) * (point.y - @p.y) - i128(@q.y - @p.y) * (point.x - @p.x)
 }
 
+// Returns the t at which the other pair's bisector crosses this one's, unless they're parallel.
+pub fn Pair.crossing(self, other: Pair) -> F64? {
+  cross = @cross(other.q) - @cross(other.p)
+  if cross == 0 { return none }
+  F64(@dot(other.q) - @dot(other.p)) / F64(cross)
+}
+
 // Drops the circles that have the point on the wrong side, and returns whether any are left.
 fn Pair.narrow(edit self, circle: Circle, point: Point) -> Bool {
   // The point is outside the circle when dot > t * cross.

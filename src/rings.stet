@@ -14,6 +14,15 @@ const clear_margin = 10.0 * slack
 // straight band. A working set's best ring can be such a band even if the part is round.
 pub data Center { x: F64, y: F64, w: F64 }
 
+// Returns the center at t along the pair's bisector, where t may be infinite.
+pub fn Center.along(pair: Pair, t: F64) -> Center {
+  (p, q) = (pair.p, pair.q)
+  (x, y) = (F64(p.y - q.y), F64(q.x - p.x))
+  if t == F64.infinity() { return Center { x, y, w: 0.0 } }
+  if t == -F64.infinity() { return Center { x: -x, y: -y, w: 0.0 } }
+  Center { x: t.mul_add(x, F64(p.x + q.x)), y: t.mul_add(y, F64(p.y + q.y)), w: 2.0 }
+}
+
 // The centers for which a * x + b * y + c * w == 0.
 data Line { a: F64, b: F64, c: F64 }
 
@@ -91,7 +100,7 @@ pub fn round_to_step(ticks: F64) -> Coordinate? {
 }
 
 // Whether the two pairs alternate around this center, clearly enough to be certified.
-fn Center.sees_alternating(self, outer: Pair, inner: Pair) -> Bool {
+pub fn Center.sees_alternating(self, outer: Pair, inner: Pair) -> Bool {
   printed = @nearest_step() else return false
   goes_around(printed, outer.p, inner.p, outer.q, inner.q)
     or goes_around(printed, outer.p, inner.q, outer.q, inner.p)

@@ -3,21 +3,29 @@
 // A few of the points, the working set, are solved completely, by trying every place where their
 // best center could be. No ring around all the points can be thinner than that one. So if it holds
 // them all it's the answer, and otherwise the points that stick out most join the working set.
+//
+// One wild reading can make rings all around the part nearly tie, and then most of the points would
+// have to join. So a working set that grows too large is given up, for a walk over all of them.
 import ./certificate { certify }
 import ./grid { Point, ticks_per_step }
 import ./pairs { Pair, add_point }
 import ./rings { Center, Ring, band_along, ring_through, slack }
+import ./walk
 import ./zone { Zone, finest_tolerance_steps }
 
+// Each round looks at every point. By this size, the rounds have cost about as much as a walk.
+const max_working_points = 500
+
 // `rings` has every ring that could be the best for the points. They're kept from one round to the
-// next, because one wild reading can make rings all around the part nearly tie, and then most of
-// the points have to join.
+// next, since there may be hundreds of rounds.
 type WorkingSet {
   points: List<Point> = [],
   outer: List<Pair> = [],
   inner: List<Pair> = [],
   rings: List<Ring> = [],
 }
+
+fn WorkingSet.is_full(self) -> Bool { @points.size > max_working_points }
 
 fn WorkingSet.add(edit self, point: Point) {
   if @points.has(point) { return }
@@ -51,6 +59,7 @@ pub fn best_center(points: [Point]) -> Point? {
   var best = Ring { center: Center { x: 0.0, y: 0.0, w: 1.0 }, low: 0.0, high: 0.0, pairs_gap: 0.0 }
 
   while working.add_outliers(best, points) {
+    if working.is_full() { return walk.thinnest_ring(points).center.nearest_step() }
     best = working.rings.min_by(ring => ring.score()) else panic("any points fit in a band")
   }
 
@@ -78,14 +87,16 @@ fn WorkingSet.tied_centers(edit self, first: Point, gap: F64, points: [Point]) -
   require points.size > 0
 
   var centers: List<Point> = [first]
-  loop {
+  while not @is_full() {
     untried = @rings.first_where(ring => {
       ring.gap() <= gap + slack and ring.center.nearest_step() is some(at) and not centers.has(at)
     })
 
-    ring = untried else return centers
+    ring = untried else break
     if not @add_outliers(ring, points) { centers.push(ring.center.nearest_step() else never) }
   }
+
+  centers
 }
 
 // Returns the center that can be certified at the finest tolerance. That one serves at any

@@ -164,9 +164,17 @@ fn exact_gap(points: [Point], x: Integer, y: Integer) -> F64 {
   gap.to_integer().to_float() else never
 }
 
+// So few points never fill the working set, so this tries the walk by itself too.
 fn expect_thinnest(points: [Point]) {
   least = least_gaps(points)
-  if best_center(points) is some(center) {
+  expect_least(best_center(points), points, least)
+  if points.any(q => points.any(point => Pair(points[0], q).cross(point) != 0)) {
+    expect_least(walk.thinnest_ring(points).center.nearest_step(), points, least)
+  }
+}
+
+fn expect_least(found: Point?, points: [Point], least: LeastGaps) {
+  if found is some(center) {
     gap = exact_gap(points, Integer.from_int(center.x), Integer.from_int(center.y))
 
     // Rounding the center to a step moves it up to 708 ticks, and each circle may lose that much.
@@ -306,4 +314,29 @@ test "a round part with a few wild readings gets its thinnest ring, in seconds" 
   for start in [at(0.0, 0.0), points[0], points[count / 2], points[count]] {
     expect gap <= downhill_gap(points, start) + 1500.0
   }
+}
+
+test "the walk finds as thin a ring as the working set does, in any order" (seed: u32) {
+  var rng = random.new(seed)
+  (count, noise) = (rng.between(20, 150), rng.choice([0.0, 1e-9, 1e-5, 0.3]) else never)
+  (offset, arc) = (rng.choice([0.0, 0.1]) else never, rng.choice([200.0, 360.0, 720.0]) else never)
+  var points = List.filled_by(count, i => {
+    around(offset, 0.0, (arc * F64(i) / F64(count)).to_radians(), 1.0 + noise * F64(rng.below(3)))
+  })
+
+  for _ in 0..rng.below(3) {
+    points.push(around(0.0, 0.0, rng.float() * 6.3, rng.choice([0.1, 1.1, 3.0, 10.0]) else never))
+  }
+
+  ring = walk.thinnest_ring(points)
+  (nearest, farthest) = ring.center.extremes(points)
+  expect ring.gap().is_near(ring.center.height(farthest) - ring.center.height(nearest), 3.0)
+  expect ring.gap() <= band_width(points) + 15.0
+  if best_center(points) is some(center) {
+    gap = exact_gap(points, Integer.from_int(center.x), Integer.from_int(center.y))
+    expect -15.0 <= gap - ring.gap() <= 1450.0
+  }
+
+  rng.shuffle(edit points)
+  expect walk.thinnest_ring(points).center == ring.center
 }
