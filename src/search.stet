@@ -46,14 +46,16 @@ fn WorkingSet.add(edit self, point: Point) {
   }
 }
 
+spec fn is_in_whole_steps(center: Point) -> Bool {
+  center.x % ticks_per_step == 0 and center.y % ticks_per_step == 0
+}
+
 // Returns the center of the minimum zone, to the nearest step. Returns none if it's off the grid,
 // which means that the points are nearly in a straight line.
 pub fn best_center(points: [Point]) -> Point? {
   require points.size > 0
 
-  claim if result is some(found) {
-    found.x % ticks_per_step == 0 and found.y % ticks_per_step == 0
-  }
+  claim if result is some(found) { is_in_whole_steps(found) }
 
   var working = WorkingSet {}
   var best = Ring { center: Center { x: 0.0, y: 0.0, w: 1.0 }, low: 0.0, high: 0.0, pairs_gap: 0.0 }
@@ -86,8 +88,12 @@ fn WorkingSet.add_outliers(edit self, ring: Ring, points: [Point]) -> Bool {
 fn WorkingSet.tied_centers(edit self, first: Point, gap: F64, points: [Point]) -> List<Point> {
   require points.size > 0
 
+  claim every center in result { center == first or is_in_whole_steps(center) }
+
   var centers: List<Point> = [first]
   while not @is_full() {
+    invariant every center in centers { center == first or is_in_whole_steps(center) }
+
     untried = @rings.first_where(ring => {
       ring.gap() <= gap + slack and ring.center.nearest_step() is some(at) and not centers.has(at)
     })
@@ -104,9 +110,13 @@ fn WorkingSet.tied_centers(edit self, first: Point, gap: F64, points: [Point]) -
 fn easiest_to_certify(centers: [Point], points: [Point]) -> Point {
   require centers.size > 0, points.size > 0
 
+  claim centers.has(result)
+
   var zones = centers.map(center => Zone.around(center, points))
   var too_fine = finest_tolerance_steps * ticks_per_step - 1, enough = zones[0].gap()
   while zones.size > 1 and enough - too_fine > 1 {
+    invariant every zone in zones { centers.has(zone.center) }
+
     tolerance = (too_fine + enough) / 2
     certified = zones.filter(zone => certify(zone, points, tolerance) is not none)
     if certified.is_empty() {
