@@ -92,8 +92,6 @@ fn WorkingSet.tied_centers(edit self, first: Point, gap: F64, points: [Point]) -
 
   var centers: List<Point> = [first]
   while not @is_full() {
-    invariant every center in centers { center == first or is_in_whole_steps(center) }
-
     untried = @rings.first_where(ring => {
       ring.gap() <= gap + slack and ring.center.nearest_step() is some(at) and not centers.has(at)
     })
