@@ -1,7 +1,7 @@
 // Finds the nearest point to a center without looking at most of the others.
 //
-// The points are halved again and again, and each run of them gets a box. A box faces the origin,
-// so that it fits closely around a short arc of a round part.
+// The points are halved again and again, and each run of them gets a box. A box is turned to
+// fit closely around a short arc of a round part.
 import ./grid { Point }
 import ./rings { Center }
 
@@ -33,6 +33,20 @@ fn Span.nearest(self, center: Center) -> F64 {
   measure / center.w
 }
 
+// An arc faces the origin, unless the part is far off center. It also faces square to its chord,
+// unless noise has tilted that. So this tries both, and returns the thinner span.
+fn radial_span(points: [Point]) -> Span {
+  require points.size > 0
+
+  (first, middle, last) = (points[0], points[points.size / 2], points[points.size - 1])
+  spans = [(middle.x, middle.y), (last.y - first.y, first.x - last.x)].map(((x, y)) => {
+    angle = F64(y).atan2(F64(x))
+    Span(angle.cos(), angle.sin(), points)
+  })
+
+  spans.min_by(span => span.length()) else never
+}
+
 type Contents = few(List<Point>) | halves(Boxes, Boxes)
 
 pub type Boxes { radial: Span, across: Span, contents: Contents }
@@ -41,14 +55,13 @@ pub type Boxes { radial: Span, across: Span, contents: Contents }
 pub fn Boxes.new(edit points: [Point]) -> Boxes {
   require points.size > 0
 
-  middle = points.size / 2
-  angle = F64(points[middle].y).atan2(F64(points[middle].x))
-  radial = Span(angle.cos(), angle.sin(), points)
-  across = Span(-angle.sin(), angle.cos(), points)
+  radial = radial_span(points)
+  across = Span(-radial.y, radial.x, points)
   if points.size <= max_leaf { return Boxes { radial, across, contents: :few(copy points) } }
 
   longer = if radial.length() > across.length() { radial } else { across }
   points.sort_by(point => longer.measure(point))
+  middle = points.size / 2
   first = Boxes(edit points[..middle])
   Boxes { radial, across, contents: :halves(first, Boxes(edit points[middle..])) }
 }
