@@ -27,7 +27,7 @@ With a filter, rule 1 is about the first zone. Rules 2 to 5 and 11 hold for the 
 - Whole turns come off a long angle before it's rounded, so `9724.0626636177286` is placed just where `4.0626636177286` is. The tables still give it with its turns.
 - The two limits on numbers, and whether two angles are the same, go by every digit that was written, before any rounding. So `10000.00000000000000000001` is a bad angle, and `0.1` and `0.10000000000000000001` are different angles.
 - A radius of zero or less is told that it must be above zero, and not of the limit of 1e-300.
-- A wild reading is measured like any other, and a report that has a zone doesn't point it out. The time that it can cost, as README.md gives it, is acceptable.
+- A wild reading is measured like any other, and a report that has a zone doesn't point it out. Up to a million readings with one wild one take half a minute at most, with noise or without.
 - One bad line stops the run, and the message gives its number.
 - Lines end with LF or CR LF. A line with any other break in the middle of its text, even in a comment, is a bad line: a lone carriage return, a form feed, a vertical tab, U+0085, U+2028 or U+2029.
 - A heading is two fields that begin with "angle" and "radius", in that order and in either case, before the first reading. So `(angle),radius` is a bad line. The rest of the radius's field is looked at only for digits. A `°` or `º` must be in UTF-8.
@@ -36,7 +36,7 @@ With a filter, rule 1 is about the first zone. Rules 2 to 5 and 11 hold for the 
 - Two contacts in one direction don't alternate, and nor do two whose directions are so close that rounding could have parted them (a few trillionths of a degree, on a round part). So when repeated readings at one angle make up the whole gap, a true minimum zone can be reported as not certified, mostly where the gap is below a millionth of the radius.
 - Contacts are listed in the file's order. One that touches both circles is in both lists.
 - The certificate names its four contacts counterclockwise, starting with an outer one.
-- If several centers tie for the thinnest zone, just one is reported, and it's the same one in any order of the readings. Of those with two points on each circle, it's by choice the one that can be certified at the finest tolerance, down to 3 in the last digit.
+- If several centers tie for the thinnest zone, just one is reported, and it's the same one in any order of the readings. Of those with two points on each circle, it's by choice the one that can be certified at the finest tolerance, down to 3 in the last digit. Once the search's working set is full, it only prefers one whose own four points alternate.
 - If a straight band, or a ring with a very distant center, holds the points more tightly than any ring near them, they're refused.
 - `--filter N` takes a whole number from 5 to 5000. Each filtered point keeps its direction from the first zone's center, as it's printed without `--decimals`. Its distance is the mean of all the points' distances, weighted by exp(-(π × N × D / 360)² / ln 2) for a direction that's D degrees away. Repeats count, and nothing is filled in.
 - A file is too sparse to filter if some reading has no different angle within 60/N degrees, going by every digit that was written, less whole turns. Exactly 60/N is near enough. The other refusals of the file come first.

@@ -81,7 +81,11 @@ The contacts and the certificate are those of the shortened circles, so **use a 
 A limit is still judged on the gap as it's printed without this option. So a gap of 0.00326, shown as 0.0033, is over a limit of 0.003 and within a limit of 0.00328.
 
 ## Methods
-**The search** uses true distances, and covers the whole plane, so it can't stop at a center that's only locally best. It solves a small working set of points completely, by trying each center that's equally far from two outer points and from two inner ones. No ring around all the points can be thinner than that one, so if it holds them all, it's the answer. Otherwise the nearest and farthest points join the set, and it tries again. A million points from a round part take a second or two. One wild reading, such as a slipped decimal point, makes rings all around the part nearly tie, and the time can then grow with the square of the count. If the other radii are all equal, 360 points take 0.1 s and 3,600 take 15 s. With ordinary noise, 36,000 take a second or so, and a million half a minute.
+**The search** uses true distances, and covers the whole plane, so it can't stop at a center that's only locally best. It solves a small working set of points completely, by trying each center that's equally far from two outer points and from two inner ones. No ring around all the points can be thinner than that one, so if it holds them all, it's the answer. Otherwise the nearest and farthest points join the set, and it tries again. A million points from a round part take a second or two.
+
+One wild reading, such as a slipped decimal point, can make rings all around the part nearly tie. So if the working set passes 500 points, the search takes all the points at once. It finds each pair that could share the outer circle, and walks along the centers that are equally far from both, stopping wherever the nearest point changes. With one wild reading, 36,000 points took under a second and a million up to 13 s, with noise or without.
+
+Ties go by where the points are, so the order of the lines changes neither the unfiltered zone nor whether it's certified.
 
 **The certificate** comes from a separate check, which sees only the points, the printed zone and the tolerance, and uses exact arithmetic. Two contacts count as one direction if rounding to the grid could have parted them.
 
