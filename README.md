@@ -51,6 +51,12 @@ The stretch is seen from the same center as the swing, so a filtered report has 
 | 4 | The report couldn't be written |
 | 5 | The part is over the limit, whether or not it's certified |
 
+## What to watch for
+- **Radii must be whole radii, and not a dial's deviations.** Deviations are taken for radii, whatever the heading says, and can pass a bad part. Add the part's radius to each one first.
+- **A file that's cut off inside its last number goes unnoticed.** `25.0091` cut to `25.00` is read as 25, and can pass a bad part.
+- **The last of a repeated option counts.** `--limit 0.003 --limit 0.03` judges by 0.03.
+- **A heading with spaces inside a field needs a comma.** `Angle (deg),Radius (mm)` passes, but with a tab for its comma it exits with 2.
+
 ## Judging a part against its drawing
 For "round within 0.003, filtered at 50 undulations per revolution", add `--filter 50 --limit 0.003`. Each option also works alone.
 

@@ -1,4 +1,5 @@
 # Reviews
+Each review describes the commit that it names. The four bugs below have since been dealt with, and the owner has answered the questions.
 
 ## 2027-01-06, at f5cb482
 Two bugs, both small. I found no wrong zone, contact or verdict for a file that's really in degrees.
