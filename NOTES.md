@@ -1,7 +1,7 @@
 # Notes
 
 ## Open questions about the spec
-None.
+- **Should a center between two tied ones be used to get a certificate?** We use only centers with two points on each circle, since any other's zone is wider, if by far less than the last digit. So `0 500.0001`, with 500 at every 45° from 45° to 360°, is certified at `-t 0.00003` and not at `-t 0.00002`, in any order. The center midway between its two best ones would be certified at both.
 
 ## Rules that must always hold
 1. Every point that I measured lies in the zone as it's printed, by its numbers as I wrote them and its true distance from the printed center.
