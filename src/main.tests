@@ -105,11 +105,15 @@ test "bad input exits with 2" with scenarios {
 }
 
 test "a reading after a comment's lone carriage return isn't lost without a word" with scenarios {
+  (input, line) = each(
+    ("0 1 # a\r45 2\n90 1\n180 1\n270 1\n", 1),
+    ("0 25.002\n90 25 # wiped\r135 25.02\n180 25.002\n270 25\n", 2),
+  )
   reason =
     "there's a line break inside it, such as a lone carriage return. End lines with LF or CR LF"
   with_tool(() => {
-    expect run_command("- -t 0.001", input: "0 1 # a\r45 2\n90 1\n180 1\n270 1\n")
-      == CommandResult { exit_code: 2, stderr: "roundness: line 1: {reason}\n" }
+    expect run_command("- -t 0.0003", input: input)
+      == CommandResult { exit_code: 2, stderr: "roundness: line {line}: {reason}\n" }
   })
 }
 
@@ -1335,5 +1339,160 @@ test "a reading that creeps up by one count is certified, in either order" with 
       result = run_command("- -t {tolerance}", input: file)
       expect result.exit_code == 0 and printed_zone(result.stdout).gap == 0.000100002
     }
+  })
+}
+
+test "a spreadsheet's export is read, with its angles in any order" with scenarios {
+  rows = [
+    "\u{feff}# bore 7",
+    "",
+    "Angle (deg),Radius (mm)",
+    "90 , 8.0121",
+    "-45 , 7.9932",
+    "0 , 8.0064",
+    "405 , 8.0117 # again",
+    "180 , 7.9953",
+    "135 , 8.0041",
+    "-90 , 7.9846",
+    "225 , 7.9859",
+  ]
+  expected = """
+    center x      0.00555000000
+    center y      0.01357597866
+    outer radius  8.00086151797
+    inner radius  7.99817790425
+    gap           0.00268361372
+
+    8 points, with a swing of 1.09 (at most 5 is accepted)
+    certified by lines 8 (outer), 10 (inner), 6 (outer) and 7 (inner)
+
+    2 outer contacts
+    line  angle  radius       distance
+       6      0  8.0064  8.00086151797
+       8    180  7.9953  8.00086151797
+
+    2 inner contacts
+    line  angle  radius       distance
+       7    405  8.0117  7.99817790426
+      10    -90  7.9846  7.99817790426
+
+    """
+  with_tool(() => {
+    scenarios.write_file("bore.csv", rows.join("\r\n") + "\r\n")
+    expect run_command("bore.csv --tolerance 0.00001") == CommandResult { stdout: expected }
+  })
+}
+
+test "a file that's there twice is a bad line at its second heading" with scenarios {
+  with_tool(() => {
+    expect run_command("- -t 0.0003", input: "angle,radius\n{slight_oval}".repeat(2))
+      == CommandResult {
+        exit_code: 2,
+        stderr: "roundness: line 6: the angle isn't a finite number\n",
+      }
+  })
+}
+
+test "the last of a repeated option counts" with scenarios {
+  bore = """
+    90 8.0121; -45 7.9932; 0 8.0064; 405 8.0117
+    180 7.9953; 135 8.0041; -90 7.9846; 225 7.9859
+    """
+  expected = """
+    center x      0.00555000000
+    center y      0.01357597866
+    outer radius  8.00086151797
+    inner radius  7.99817790425
+    gap           0.00268361372
+
+    8 points, with a swing of 1.09 (at most 5 is accepted)
+    certified by lines 5 (outer), 7 (inner), 3 (outer) and 4 (inner)
+
+    2 outer contacts
+    line  angle  radius       distance
+       3      0  8.0064  8.00086151797
+       5    180  7.9953  8.00086151797
+
+    2 inner contacts
+    line  angle  radius       distance
+       4    405  8.0117  7.99817790426
+       7    -90  7.9846  7.99817790426
+
+    within the limit of 0.03
+
+    """
+  with_tool(() => {
+    expect run_command("- -t 0.00001 --limit 0.001 --limit 0.03", input: unpacked(bore))
+      == CommandResult { stdout: expected }
+  })
+}
+
+test "a zone that isn't certified still gets its verdict" with scenarios {
+  expected = """
+    center x       0.0000000000
+    center y       0.0000000000
+    outer radius  25.0020000001
+    inner radius  24.9999999999
+    gap            0.0020000002
+
+    4 points, with a swing of 1.42 (at most 5 is accepted)
+    not certified: no four contacts in different directions alternate between the circles
+    A tolerance below 0.0000000003 is too fine for the printed digits.
+
+    0 outer contacts
+
+    0 inner contacts
+
+    over the limit of 0.001
+
+    """
+  with_tool(() => {
+    expect run_command("- -t 0.00000000001 --limit 0.001", input: slight_oval)
+      == CommandResult { exit_code: 5, stdout: expected }
+  })
+}
+
+test "a shortened report keeps its warning, and may pass with a gap that looks too wide"
+    with scenarios {
+  part = "0 25.002\n110 25\n180 25.002\n270 25\n"
+  expected = """
+    center x       0.0000
+    center y       0.0000
+    outer radius  25.0021
+    inner radius  24.9999
+    gap            0.0022
+
+    4 points, with a swing of 1.44 (at most 5 is accepted)
+    warning: a stretch of 110.0 degrees wasn't measured, so the whole part may be less round
+    certified by lines 1 (outer), 2 (inner), 3 (outer) and 4 (inner)
+
+    2 outer contacts
+    line  angle  radius  distance
+       1      0  25.002   25.0020
+       3    180  25.002   25.0020
+
+    2 inner contacts
+    line  angle  radius  distance
+       2    110      25   25.0000
+       4    270      25   25.0000
+
+    within the limit of 0.002
+
+    """
+  with_tool(() => {
+    expect run_command("- -t 0.0003 --decimals 4 --limit 0.002", input: part)
+      == CommandResult { stdout: expected }
+  })
+}
+
+test "two small clusters on opposite sides are refused" with scenarios {
+  with_tool(() => {
+    expect run_command("- -t 0.0003", input: "-10 25\n0 25\n10 25\n170 25\n180 25\n190 25\n")
+      == refused([
+        "the angles cover too little of the circle.",
+        "The widest unmeasured stretch is 160.0 degrees.",
+        "A measuring error could swing the center by 5.76 times its own size, and at most 5 is accepted.",
+        "Measure at more angles, spread around the part. Angles are read as degrees.",
+      ])
   })
 }
