@@ -3,6 +3,7 @@ import big { Integer }
 import math { pi }
 import random
 import server/scenarios { CommandResult, run_command, start_command }
+import ./end_to_end/printed { PrintedZone, Report, number, read_both_reports, read_report }
 
 // Around (3, 0), these are at (5, 0), (0, 4), (-5, 0), (0, -4) and (4.5, 0).
 const oval =
@@ -125,21 +126,6 @@ test "a report that's lost isn't passed off as certified" with scenarios {
   })
 }
 
-// Returns the words of each row in the report's table of this circle's contacts.
-fn contact_rows(printed: Str, circle: Str) -> List<List<Str>> {
-  table =
-    printed.split_text("\n\n").first_where(part => part.contains(" {circle} contact")) else never
-  table.lines()[2..].map(row => row.words().list())
-}
-
-// Returns the line numbers in the report's certificate, which follows the swing and any warning.
-fn cited_lines(report: Str) -> List<Int> {
-  rows = report.lines().filter(row => not row.starts_with("warning: a stretch of "))
-  rows[7].words().filter_map(word => word.to_int())
-}
-
-fn number(word: Str) -> F64 { word.to_float() else panic("{word} isn't a number") }
-
 // The claims stop at the report's text. So this judges that text by the file's, as an inspector
 // would.
 test "the report is true of the file, line by line" (seed: u32) with scenarios {
@@ -164,10 +150,10 @@ test "the report is true of the file, line by line" (seed: u32) with scenarios {
     result = run_command("- -t {tolerance}", input: file)
     expect result.exit_code == 0 and result.stderr == ""
 
-    top = result.stdout.lines()
-    PrintedZone { x, y, outer, inner, gap } = printed_zone(result.stdout)
+    report = read_report(result.stdout)
+    PrintedZone { x, y, outer, inner, gap } = report.zone
     expect gap.is_near(outer - inner, size * 1e-14)
-    expect top[6].starts_with("{count} points,")
+    expect report.spread.starts_with("{count} points,")
 
     var distances = Map<Int, F64>(), bearings = Map<Int, F64>()
     for (line, angle, radius) in lines {
@@ -177,17 +163,16 @@ test "the report is true of the file, line by line" (seed: u32) with scenarios {
       expect inner < distances[line] < outer
     }
 
-    for (circle, edge) in [("outer", outer), ("inner", inner)] {
-      rows = contact_rows(result.stdout, circle)
-      expect rows.map(row => (row[0].to_int() else never, number(row[1]), number(row[2])))
+    for (rows, edge) in [(report.outer_contacts, outer), (report.inner_contacts, inner)] {
+      expect rows.map(row => (row.line, row.angle, row.radius))
         == lines.filter(line => (distances[line.0] - edge).abs() <= tolerance)
       for row in rows {
-        expect number(row[3]).is_near(distances[row[0].to_int() else never], size * 0.51e-11)
+        expect number(row.written_distance).is_near(distances[row.line], size * 0.51e-11)
       }
     }
 
     // Four contacts that are in order make just one turn between them.
-    cited = cited_lines(result.stdout)
+    cited = report.certificate else never
     expect cited.size == 4
     var degrees = 0.0
     for i, line in cited {
@@ -715,14 +700,6 @@ test "a filter is a whole number from 5 to 5000" with scenarios {
   })
 }
 
-data PrintedZone { x: F64, y: F64, outer: F64, inner: F64, gap: F64 }
-
-fn printed_zone(report: Str) -> PrintedZone {
-  [x, y, outer, inner, gap] =
-    report.lines()[..5].map(row => number(row.words().last() else never)) else never
-  PrintedZone { x, y, outer, inner, gap }
-}
-
 fn PrintedZone.distance(self, point: (F64, F64)) -> F64 { (point.0 - @x).hypot(point.1 - @y) }
 
 // Works out the filtered points from the printed center, in the ticket's own words.
@@ -773,11 +750,10 @@ test "the second report is true of the filtered points, and decides the exit cod
   limit = rng.choice([1e-4, 0.001, 0.01]) else never
   with_tool(() => {
     result = run_command("- -t {tolerance} --filter {cutoff} --limit {limit}", input: file)
-    (first, some(second)) =
-      result.stdout.cut_text("\nfiltered at {cutoff} undulations per revolution\n\n") else never
-    expect first == run_command("- -t {tolerance}", input: file).stdout
+    [first, second] = read_both_reports(result.stdout, cutoff)
+    expect first.text == run_command("- -t {tolerance}", input: file).stdout
 
-    (before, after) = (printed_zone(first), printed_zone(second))
+    (before, after) = (first.zone, second.zone)
     expect after.gap < before.gap + 4.5e-10
 
     points = filtered_by_hand(rows, before, cutoff)
@@ -785,22 +761,23 @@ test "the second report is true of the filtered points, and decides the exit cod
       expect points.all(point => zone.inner < zone.distance(point) < zone.outer)
     }
 
-    is_certified = second.contains("\ncertified by")
+    is_certified = second.certificate is not none
     expect is_certified or tolerance < 3e-10
     expect result.exit_code == if after.gap > limit + 4.5e-10 { 5 } else { u8(not is_certified) }
-    if not is_certified { return }
 
-    cited = cited_lines(second)
+    cited = second.certificate else return
     expect Set.of(cited.map(line => points[line - 1].0.bits())).size == 4
-    for (circle, edge) in [("outer", after.outer), ("inner", after.inner)] {
-      listed = contact_rows(second, circle)
+    for (listed, edge) in [
+      (second.outer_contacts, after.outer),
+      (second.inner_contacts, after.inner),
+    ] {
       for i, point in points {
         clearance = (after.distance(point) - edge).abs()
-        row = listed.first_where(words => words[0] == "{i + 1}")
+        row = listed.first_where(contact => contact.line == i + 1)
         expect (row is not none) == (clearance <= tolerance) or clearance.is_near(tolerance, 1e-12)
-        if row is some(words) {
-          expect (number(words[1]), number(words[2])) == rows[i]
-          expect number(words[3]).is_near(after.distance(point), 0.51e-10)
+        if row is some(contact) {
+          expect (contact.angle, contact.radius) == rows[i]
+          expect number(contact.written_distance).is_near(after.distance(point), 0.51e-10)
         }
       }
     }
@@ -1041,9 +1018,8 @@ test "a tolerance can be too fine for the shortened digits" with scenarios {
 }
 
 // Judges one shortened report by its own text. Floats can't settle what's within `blur` of an edge.
-fn check_shortened(report: Str, points: [(F64, F64)], places: Int, tolerance: F64, blur: F64) {
-  (top, zone, step) = (report.lines(), printed_zone(report), 10.0.powi(-places))
-  written = top[..5].map(row => row.words().last() else never)
+fn check_shortened(report: Report, points: [(F64, F64)], places: Int, tolerance: F64, blur: F64) {
+  (written, zone, step) = (report.written_lengths, report.zone, 10.0.powi(-places))
   expect written.all(word => word == (number(word) + 0.0).to_fixed(places))
 
   [_, _, outer, inner, gap] =
@@ -1051,36 +1027,29 @@ fn check_shortened(report: Str, points: [(F64, F64)], places: Int, tolerance: F6
   expect gap == outer - inner
   expect points.all(point => zone.inner < zone.distance(point) < zone.outer)
 
-  for (circle, edge) in [("outer", zone.outer), ("inner", zone.inner)] {
-    listed = if report.contains("\n0 {circle} contacts") {
-      []
-    } else {
-      contact_rows(report, circle)
-    }
-
+  for (listed, edge) in [(report.outer_contacts, zone.outer), (report.inner_contacts, zone.inner)] {
     for i, point in points {
       clearance = (zone.distance(point) - edge).abs()
-      row = listed.first_where(words => words[0] == "{i + 1}")
+      row = listed.first_where(contact => contact.line == i + 1)
       expect (row is not none) == (clearance <= tolerance) or clearance.is_near(tolerance, blur)
-      if row is some(words) {
-        expect words[3] == number(words[3]).to_fixed(places)
-        expect number(words[3]).is_near(zone.distance(point), step / 2.0 + blur)
+      if row is some(contact) {
+        expect contact.written_distance == number(contact.written_distance).to_fixed(places)
+        expect number(contact.written_distance).is_near(zone.distance(point), step / 2.0 + blur)
       }
     }
   }
 
-  if not report.contains("\ncertified by") {
+  cited = report.certificate else {
     expect tolerance < 3.0 * step
     return
   }
 
-  cited = cited_lines(report)
   bearings = cited.map(line => (points[line - 1].1 - zone.y).atan2(points[line - 1].0 - zone.x))
   arcs = List.filled_by(4, i => (bearings[(i + 1) % 4] - bearings[i]).floor_mod(2.0 * pi))
   expect arcs.all(arc => arc > 0.0) and arcs.sum().is_near(2.0 * pi, 1e-9)
   for i, line in cited {
-    expect contact_rows(report, if i % 2 == 0 { "outer" } else { "inner" })
-      .any(words => words[0] == "{line}")
+    listed = if i % 2 == 0 { report.outer_contacts } else { report.inner_contacts }
+    expect listed.any(contact => contact.line == line)
   }
 }
 
@@ -1095,7 +1064,6 @@ test "shortened reports are true of the points, and keep the verdict" (seed: u32
   tolerance = step * (rng.choice([0.3, 1.1, 3.1, 50.0]) else never)
   limit = size * (rng.choice([1e-4, 0.001, 0.01]) else never)
   command = "- -t {tolerance} --filter {cutoff} --limit {limit}"
-  heading = "\nfiltered at {cutoff} undulations per revolution\n\n"
   with_tool(() => {
     full = run_command(command, input: file)
     short = run_command("{command} --decimals {places}", input: file)
@@ -1103,24 +1071,24 @@ test "shortened reports are true of the points, and keep the verdict" (seed: u32
     expect short.stdout.lines().last() == full.stdout.lines().last()
 
     (before, after) =
-      (full.stdout.split_text(heading).list(), short.stdout.split_text(heading).list())
-    expect short.exit_code == 5 or short.exit_code == u8(not after[1].contains("\ncertified by"))
+      (read_both_reports(full.stdout, cutoff), read_both_reports(short.stdout, cutoff))
+    expect short.exit_code == 5 or short.exit_code == u8(after[1].certificate is none)
 
     measured = rows.map(
       ((angle, radius)) => (radius * angle.to_radians().cos(), radius * angle.to_radians().sin())
     )
-    filtered = filtered_by_hand(rows, printed_zone(before[0]), cutoff)
+    filtered = filtered_by_hand(rows, before[0].zone, cutoff)
     expect filtered.all(point => {
-      first = printed_zone(after[0])
+      first = after[0].zone
       first.inner < first.distance(point) < first.outer
     })
 
     for i, points in [measured, filtered] {
       check_shortened(after[i], points, places, tolerance, size * 1e-12 + step * 1e-15)
-      (long, zone) = (printed_zone(before[i]), printed_zone(after[i]))
+      (long, zone) = (before[i].zone, after[i].zone)
       expect zone.x.is_near(long.x, step * 0.501) and zone.y.is_near(long.y, step * 0.501)
       expect zone.gap < long.gap + 3.5 * step
-      expect after[i].lines()[6] == before[i].lines()[6]
+      expect after[i].spread == before[i].spread
     }
   })
 }
@@ -1208,24 +1176,22 @@ test "each report warns just if over 100 degrees weren't measured" (seed: u32) w
   rows = rough_part(5, edit rng).filter(row => (row.0 - start).floor_mod(360.0) > missing)
   file = rows.map(row => "{row.0} {row.1}\n").join("")
   options = rng.choice(["-t 1e-15", "-t 3 --decimals 0", "-t 0.01 --limit 1e-9"]) else never
-  heading = "\nfiltered at 5 undulations per revolution\n\n"
   with_tool(() => {
     full = run_command("- --filter 5 -t 0.001", input: file)
     if full.exit_code == 3 { return }  // Too little was left of an arc, so there's no report.
 
-    zones = full.stdout.split_text(heading).map(printed_zone)
-    reports = run_command("- --filter 5 {options}", input: file).stdout
+    reports = read_both_reports(full.stdout, 5)
+    others = read_both_reports(run_command("- --filter 5 {options}", input: file).stdout, 5)
     measured = rows.map(
       ((angle, radius)) => (radius * angle.to_radians().cos(), radius * angle.to_radians().sin())
     )
-    for i, points in [measured, filtered_by_hand(rows, zones[0], 5)] {
-      stretch = widest_stretch(points, zones[i]).to_fixed(1)
-      for output in [full.stdout, reports] {
-        report = output.split_text(heading).get(i) else never
+    for i, points in [measured, filtered_by_hand(rows, reports[0].zone, 5)] {
+      stretch = widest_stretch(points, reports[i].zone).to_fixed(1)
+      for report in [reports[i], others[i]] {
         if number(stretch) > 100.0 {
-          expect report.lines()[7] == stretch_warning(stretch)
+          expect report.warning == stretch_warning(stretch)
         } else {
-          expect not report.contains("warning")
+          expect not report.text.contains("warning")
         }
       }
     }
@@ -1320,11 +1286,11 @@ test "each report says just when --decimals cost its certificate" (seed: u32) wi
   with_tool(() => {
     full = run_command(command, input: file).stdout
     short = run_command("{command} --decimals {places}", input: file).stdout
-    (before, after) = (full.split_text("filtered").list(), short.split_text("filtered").list())
+    (before, after) = (read_both_reports(full, 5), read_both_reports(short, 5))
     expect not full.contains("--decimals")
     for i in 0..2 {
-      is_lost = before[i].contains("\ncertified by") and after[i].contains("\nnot certified")
-      expect after[i].count("\n{lost_certificate}\n") == Int(is_lost)
+      is_lost = before[i].certificate is not none and after[i].certificate is none
+      expect after[i].remarks.count(remark => remark == lost_certificate) == Int(is_lost)
     }
   })
 }
@@ -1337,7 +1303,7 @@ test "a reading that creeps up by one count is certified, in either order" with 
   with_tool(() => {
     for file in [lines.join(""), lines.reversed().join("")] {
       result = run_command("- -t {tolerance}", input: file)
-      expect result.exit_code == 0 and printed_zone(result.stdout).gap == 0.000100002
+      expect result.exit_code == 0 and read_report(result.stdout).zone.gap == 0.000100002
     }
   })
 }
