@@ -1,9 +1,10 @@
 // These tests run the real main on a simulated machine.
 import big { Integer }
-import math { pi }
 import random
 import server/scenarios { CommandResult, run_command, start_command }
-import ./end_to_end/printed { PrintedZone, Report, number, read_both_reports, read_report }
+import ./end_to_end/judge { Terms, expect_held, expect_true_report }
+import ./end_to_end/parts { Part, Spot, rough_readings, untidy_part }
+import ./end_to_end/printed { PrintedZone, number, read_both_reports, read_report }
 
 // Around (3, 0), these are at (5, 0), (0, 4), (-5, 0), (0, -4) and (4.5, 0).
 const oval =
@@ -126,63 +127,18 @@ test "a report that's lost isn't passed off as certified" with scenarios {
   })
 }
 
-// The claims stop at the report's text. So this judges that text by the file's, as an inspector
-// would.
 test "the report is true of the file, line by line" (seed: u32) with scenarios {
   var rng = random.new(seed)
-  (count, size) = (rng.between(5, 24), 10.0.powi(rng.between(-4, 14)))
-  (offset_x, offset_y) = (rng.float() - 0.5, rng.float() - 0.5)
+  unit = rng.between(-4, 14)
+  size = 10.0.powi(unit)
+  part = untidy_part(size, edit rng)
   tolerance = size * (0.001 + rng.float() * 0.02)
-  var file = "angle radius\n", lines = List<(Int, F64, F64)>()
-  var positions = List.filled_by(count, i => i)
-  rng.shuffle(edit positions)
-  for position in positions {
-    file.add(rng.choice(["", "", "\n", "# 45 2\r\n"]) else never)
-    direction = (F64(position) + rng.float() / 2.0) * 360.0 / F64(count)
-    x = offset_x + (3.0 + rng.float() * 0.05) * direction.to_radians().cos()
-    y = offset_y + (3.0 + rng.float() * 0.05) * direction.to_radians().sin()
-    (angle, radius) = (y.atan2(x).to_degrees(), x.hypot(y) * size)
-    file.add("{angle} {radius}\n")
-    lines.push((file.count("\n"), angle, radius))
-  }
-
+  terms = Terms { tolerance, places: 11 - unit, blur: size * 1e-13, may_tie: false }
   with_tool(() => {
-    result = run_command("- -t {tolerance}", input: file)
-    expect result.exit_code == 0 and result.stderr == ""
-
+    result = run_command("- -t {tolerance}", input: part.file)
     report = read_report(result.stdout)
-    PrintedZone { x, y, outer, inner, gap } = report.zone
-    expect gap.is_near(outer - inner, size * 1e-14)
-    expect report.spread.starts_with("{count} points,")
-
-    var distances = Map<Int, F64>(), bearings = Map<Int, F64>()
-    for (line, angle, radius) in lines {
-      (dx, dy) = (radius * angle.to_radians().cos() - x, radius * angle.to_radians().sin() - y)
-      distances[line] = dx.hypot(dy)
-      bearings[line] = dy.atan2(dx).to_degrees()
-      expect inner < distances[line] < outer
-    }
-
-    for (rows, edge) in [(report.outer_contacts, outer), (report.inner_contacts, inner)] {
-      expect rows.map(row => (row.line, row.angle, row.radius))
-        == lines.filter(line => (distances[line.0] - edge).abs() <= tolerance)
-      for row in rows {
-        expect number(row.written_distance).is_near(distances[row.line], size * 0.51e-11)
-      }
-    }
-
-    // Four contacts that are in order make just one turn between them.
-    cited = report.certificate else never
-    expect cited.size == 4
-    var degrees = 0.0
-    for i, line in cited {
-      expect (distances[line] - if i % 2 == 0 { outer } else { inner }).abs() <= tolerance
-      arc = (bearings[cited[(i + 1) % 4]] - bearings[line]).floor_mod(360.0)
-      expect arc > 0.0
-      degrees += arc
-    }
-
-    expect degrees.is_near(360.0, 1e-9)
+    expect result.exit_code == 0 and result.stderr == "" and report.certificate is not none
+    expect_true_report(report, part.spots(), terms)
   })
 }
 
@@ -700,87 +656,32 @@ test "a filter is a whole number from 5 to 5000" with scenarios {
   })
 }
 
-fn PrintedZone.distance(self, point: (F64, F64)) -> F64 { (point.0 - @x).hypot(point.1 - @y) }
-
-// Works out the filtered points from the printed center, in the ticket's own words.
-fn filtered_by_hand(rows: [(F64, F64)], zone: PrintedZone, cutoff: Int) -> List<(F64, F64)> {
-  seen = rows.map(((angle, radius)) => {
-    (x, y) = (radius * angle.to_radians().cos(), radius * angle.to_radians().sin())
-    ((y - zone.y).atan2(x - zone.x), zone.distance((x, y)))
-  })
-
-  seen.map(((direction, _)) => {
-    weights = seen.map(other => {
-      apart = (other.0 - direction).abs().to_degrees()
-      (-(pi * F64(cutoff) * min(apart, 360.0 - apart) / 360.0).powi(2) / 2.0.ln()).exp()
-    })
-
-    mean = List.filled_by(seen.size, i => weights[i] * seen[i].1).sum() / weights.sum()
-    (zone.x + mean * direction.cos(), zone.y + mean * direction.sin())
-  })
-}
-
-// A whole part or an arc, off center, with noise, a speck and repeats, in no order.
-fn rough_part(cutoff: Int, edit rng: random.Rng) -> List<(F64, F64)> {
-  (spacing, arc) = (59 / cutoff, rng.choice([360, 360, 200]) else never)
-  (offset, noise) = (rng.choice([0.0, 0.04, 3.0]) else never, rng.choice([0.0, 0.002]) else never)
-  var angles = List.filled_by(arc / spacing, i => i * spacing - 100)
-  for _ in 0..rng.below(9) { angles.push((rng.choice(angles) else never) + 360) }
-  rng.shuffle(edit angles)
-
-  var rows = angles.map(degrees => {
-    angle = F64(degrees).to_radians()
-    radius = offset * angle.cos() + (625.0 - (offset * angle.sin()).powi(2)).sqrt()
-    (F64(degrees), radius + noise * rng.float())
-  })
-
-  rows[0].1 += rng.choice([0.0, 0.02, -2.0]) else never
-  rows
-}
-
 test "the second report is true of the filtered points, and decides the exit code" (seed: u32)
     with scenarios {
   var rng = random.new(seed)
   cutoff = rng.between(5, 14)
-  rows = rough_part(cutoff, edit rng)
-  file = rows.map(row => "{row.0} {row.1}\n").join("")
+  part = Part(rough_readings(cutoff, edit rng))
 
   // The finest tolerance often certifies just one of the zones.
   tolerance = rng.choice([1.2e-10, 1e-6, 1.0]) else never
   limit = rng.choice([1e-4, 0.001, 0.01]) else never
   with_tool(() => {
-    result = run_command("- -t {tolerance} --filter {cutoff} --limit {limit}", input: file)
+    result = run_command("- -t {tolerance} --filter {cutoff} --limit {limit}", input: part.file)
     [first, second] = read_both_reports(result.stdout, cutoff)
-    expect first.text == run_command("- -t {tolerance}", input: file).stdout
+    expect first.text == run_command("- -t {tolerance}", input: part.file).stdout
+    expect second.zone.gap < first.zone.gap + 4.5e-10
 
-    (before, after) = (first.zone, second.zone)
-    expect after.gap < before.gap + 4.5e-10
+    filtered = part.filtered_by_hand(first.zone, cutoff)
+    expect_held(first.zone, filtered)
+    expect_true_report(second, filtered, Terms {
+      tolerance,
+      places: 10,
+      blur: 1e-12,
+      may_tie: true,
+    })
 
-    points = filtered_by_hand(rows, before, cutoff)
-    for zone in [before, after] {
-      expect points.all(point => zone.inner < zone.distance(point) < zone.outer)
-    }
-
-    is_certified = second.certificate is not none
-    expect is_certified or tolerance < 3e-10
-    expect result.exit_code == if after.gap > limit + 4.5e-10 { 5 } else { u8(not is_certified) }
-
-    cited = second.certificate else return
-    expect Set.of(cited.map(line => points[line - 1].0.bits())).size == 4
-    for (listed, edge) in [
-      (second.outer_contacts, after.outer),
-      (second.inner_contacts, after.inner),
-    ] {
-      for i, point in points {
-        clearance = (after.distance(point) - edge).abs()
-        row = listed.first_where(contact => contact.line == i + 1)
-        expect (row is not none) == (clearance <= tolerance) or clearance.is_near(tolerance, 1e-12)
-        if row is some(contact) {
-          expect (contact.angle, contact.radius) == rows[i]
-          expect number(contact.written_distance).is_near(after.distance(point), 0.51e-10)
-        }
-      }
-    }
+    is_over = second.zone.gap > limit + 4.5e-10
+    expect result.exit_code == if is_over { 5 } else { u8(second.certificate is none) }
   })
 }
 
@@ -1017,74 +918,32 @@ test "a tolerance can be too fine for the shortened digits" with scenarios {
   })
 }
 
-// Judges one shortened report by its own text. Floats can't settle what's within `blur` of an edge.
-fn check_shortened(report: Report, points: [(F64, F64)], places: Int, tolerance: F64, blur: F64) {
-  (written, zone, step) = (report.written_lengths, report.zone, 10.0.powi(-places))
-  expect written.all(word => word == (number(word) + 0.0).to_fixed(places))
-
-  [_, _, outer, inner, gap] =
-    written.map(word => word.replace(".", "").to_int() else never) else never
-  expect gap == outer - inner
-  expect points.all(point => zone.inner < zone.distance(point) < zone.outer)
-
-  for (listed, edge) in [(report.outer_contacts, zone.outer), (report.inner_contacts, zone.inner)] {
-    for i, point in points {
-      clearance = (zone.distance(point) - edge).abs()
-      row = listed.first_where(contact => contact.line == i + 1)
-      expect (row is not none) == (clearance <= tolerance) or clearance.is_near(tolerance, blur)
-      if row is some(contact) {
-        expect contact.written_distance == number(contact.written_distance).to_fixed(places)
-        expect number(contact.written_distance).is_near(zone.distance(point), step / 2.0 + blur)
-      }
-    }
-  }
-
-  cited = report.certificate else {
-    expect tolerance < 3.0 * step
-    return
-  }
-
-  bearings = cited.map(line => (points[line - 1].1 - zone.y).atan2(points[line - 1].0 - zone.x))
-  arcs = List.filled_by(4, i => (bearings[(i + 1) % 4] - bearings[i]).floor_mod(2.0 * pi))
-  expect arcs.all(arc => arc > 0.0) and arcs.sum().is_near(2.0 * pi, 1e-9)
-  for i, line in cited {
-    listed = if i % 2 == 0 { report.outer_contacts } else { report.inner_contacts }
-    expect listed.any(contact => contact.line == line)
-  }
-}
-
-// The part may be of any size, from one that the last place dwarfs to one that isn't shortened.
+// The part may be of any size, from one that the last place dwarfs to one that loses a single
+// place.
 test "shortened reports are true of the points, and keep the verdict" (seed: u32) with scenarios {
   var rng = random.new(seed)
   (cutoff, places) = (rng.between(5, 9), rng.between(0, 12))
   unit = rng.choice([rng.between(-2, 9), rng.between(0, 4), rng.between(-9, 0)]) else never
   (size, step) = (10.0.powi(unit - places), 10.0.powi(-places))
-  rows = rough_part(cutoff, edit rng).map(row => (row.0, row.1 * size))
-  file = rows.map(row => "{row.0} {row.1}\n").join("")
+  part = Part(rough_readings(cutoff, edit rng).map(((angle, radius)) => (angle, radius * size)))
   tolerance = step * (rng.choice([0.3, 1.1, 3.1, 50.0]) else never)
   limit = size * (rng.choice([1e-4, 0.001, 0.01]) else never)
+  terms = Terms { tolerance, places, blur: size * 1e-12 + step * 1e-15, may_tie: true }
   command = "- -t {tolerance} --filter {cutoff} --limit {limit}"
   with_tool(() => {
-    full = run_command(command, input: file)
-    short = run_command("{command} --decimals {places}", input: file)
+    full = run_command(command, input: part.file)
+    short = run_command("{command} --decimals {places}", input: part.file)
     expect (short.exit_code == 5) == (full.exit_code == 5)
     expect short.stdout.lines().last() == full.stdout.lines().last()
 
-    (before, after) =
-      (read_both_reports(full.stdout, cutoff), read_both_reports(short.stdout, cutoff))
+    before = read_both_reports(full.stdout, cutoff)
+    after = read_both_reports(short.stdout, cutoff)
     expect short.exit_code == 5 or short.exit_code == u8(after[1].certificate is none)
 
-    measured = rows.map(
-      ((angle, radius)) => (radius * angle.to_radians().cos(), radius * angle.to_radians().sin())
-    )
-    filtered = filtered_by_hand(rows, before[0].zone, cutoff)
-    expect filtered.all(point => {
-      first = after[0].zone
-      first.inner < first.distance(point) < first.outer
-    })
-
-    for i, points in [measured, filtered] {
-      check_shortened(after[i], points, places, tolerance, size * 1e-12 + step * 1e-15)
+    filtered = part.filtered_by_hand(before[0].zone, cutoff)
+    expect_held(after[0].zone, filtered)
+    for i, spots in [part.spots(), filtered] {
+      expect_true_report(after[i], spots, terms)
       (long, zone) = (before[i].zone, after[i].zone)
       expect zone.x.is_near(long.x, step * 0.501) and zone.y.is_near(long.y, step * 0.501)
       expect zone.gap < long.gap + 3.5 * step
@@ -1160,8 +1019,8 @@ test "a stretch is rounded to a tenth of a degree before it's judged" with scena
 }
 
 // Tries every pair of points, to find how far each one is from the next, going counterclockwise.
-fn widest_stretch(points: [(F64, F64)], zone: PrintedZone) -> F64 {
-  bearings = points.map(((x, y)) => (y - zone.y).atan2(x - zone.x).to_degrees())
+fn widest_stretch(spots: [Spot], zone: PrintedZone) -> F64 {
+  bearings = spots.map(spot => spot.bearing(zone))
   stretches = bearings.filter_map(from => {
     bearings.map(to => (to - from).floor_mod(360.0)).filter(arc => arc > 0.0).min()
   })
@@ -1173,20 +1032,17 @@ fn widest_stretch(points: [(F64, F64)], zone: PrintedZone) -> F64 {
 test "each report warns just if over 100 degrees weren't measured" (seed: u32) with scenarios {
   var rng = random.new(seed)
   (start, missing) = (rng.float() * 360.0, F64(rng.between(70, 130)))
-  rows = rough_part(5, edit rng).filter(row => (row.0 - start).floor_mod(360.0) > missing)
-  file = rows.map(row => "{row.0} {row.1}\n").join("")
+  readings = rough_readings(5, edit rng)
+  part = Part(readings.filter(((angle, _)) => (angle - start).floor_mod(360.0) > missing))
   options = rng.choice(["-t 1e-15", "-t 3 --decimals 0", "-t 0.01 --limit 1e-9"]) else never
   with_tool(() => {
-    full = run_command("- --filter 5 -t 0.001", input: file)
+    full = run_command("- --filter 5 -t 0.001", input: part.file)
     if full.exit_code == 3 { return }  // Too little was left of an arc, so there's no report.
 
     reports = read_both_reports(full.stdout, 5)
-    others = read_both_reports(run_command("- --filter 5 {options}", input: file).stdout, 5)
-    measured = rows.map(
-      ((angle, radius)) => (radius * angle.to_radians().cos(), radius * angle.to_radians().sin())
-    )
-    for i, points in [measured, filtered_by_hand(rows, reports[0].zone, 5)] {
-      stretch = widest_stretch(points, reports[i].zone).to_fixed(1)
+    others = read_both_reports(run_command("- --filter 5 {options}", input: part.file).stdout, 5)
+    for i, spots in [part.spots(), part.filtered_by_hand(reports[0].zone, 5)] {
+      stretch = widest_stretch(spots, reports[i].zone).to_fixed(1)
       for report in [reports[i], others[i]] {
         if number(stretch) > 100.0 {
           expect report.warning == stretch_warning(stretch)
@@ -1279,7 +1135,7 @@ test "a lost certificate is pointed out after a tolerance that's too fine" with 
 // A zone may be certified in full, once it's shortened, both ways or neither.
 test "each report says just when --decimals cost its certificate" (seed: u32) with scenarios {
   var rng = random.new(seed)
-  file = rough_part(5, edit rng).map(row => "{row.0} {row.1}\n").join("")
+  file = Part(rough_readings(5, edit rng)).file
   places = rng.between(0, 12)
   tolerance = 10.0.powi(-places) * (rng.choice([1e-9, 0.3, 0.7, 1.1, 3.1]) else never)
   command = "- -t {tolerance} --filter 5"
