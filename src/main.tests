@@ -2,21 +2,10 @@
 import big { Integer }
 import random
 import server/scenarios { CommandResult, run_command, start_command }
-import ./end_to_end/judge { Terms, expect_held, expect_true_report }
-import ./end_to_end/parts { Part, Spot, rough_readings, untidy_part }
-import ./end_to_end/printed { PrintedZone, number, read_both_reports, read_report }
-
-// Around (3, 0), these are at (5, 0), (0, 4), (-5, 0), (0, -4) and (4.5, 0).
-const oval =
-  "# an oval\nangle,radius\n0,8\n53.13010235415598,5\n180,2\n-53.13010235415598,5\n360,7.5\n"
-
-fn with_tool(scene: fn()) {
-  scenarios.run(main, autostart: false, files: [("oval", oval)], scene)
-}
-
-fn refused(lines: [Str]) -> CommandResult {
-  CommandResult { exit_code: 3, stderr: "roundness: refused: {lines.join("\n")}\n" }
-}
+import ./end_to_end/helpers/judge { Terms, expect_held, expect_true_report }
+import ./end_to_end/helpers/parts { Part, Spot, rough_readings, untidy_part }
+import ./end_to_end/helpers/printed { PrintedZone, number, read_both_reports, read_report }
+import ./end_to_end/helpers/tool { oval, refused, slight_oval, unpacked, with_tool }
 
 test "prints the zone, the certificate and the contacts" with scenarios {
   expected = """
@@ -351,8 +340,6 @@ test "a long angle of several turns isn't a second direction" with scenarios {
   })
 }
 
-const slight_oval = "0 25.002\n90 25\n180 25.002\n270 25\n"
-
 test "a limit ends the report with a verdict, and a part that's over exits with 5" with scenarios {
   (limit, verdict, exit_code) = each(
     ("0.0020", "within the limit of 0.002", u8(0)),
@@ -404,9 +391,6 @@ test "a limit is a finite number above zero" with scenarios {
     expect result.exit_code == 2 and result.stdout == "" and result.stderr.contains("--limit")
   })
 }
-
-// Lets a long file be written with several readings to a row.
-fn unpacked(rows: Str) -> Text { rows.replace("; ", "\n") + "\n" }
 
 const specked = """
   0 25.0387; 10 25.0391; 20 25.0387; 30 25.0373; 40 25.0348; 50 25.0312
