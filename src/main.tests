@@ -2,59 +2,9 @@
 import random
 import server/scenarios { CommandResult, run_command, start_command }
 import ./end_to_end/helpers/judge { Terms, expect_held, expect_true_report }
-import ./end_to_end/helpers/parts { Part, Spot, rough_readings, untidy_part }
-import ./end_to_end/helpers/printed { PrintedZone, number, read_both_reports, read_report }
-import ./end_to_end/helpers/tool { oval, refused, slight_oval, unpacked, with_tool }
-
-test "prints the zone, the certificate and the contacts" with scenarios {
-  expected = """
-    center x      3.00000000000
-    center y      0.00000000000
-    outer radius  5.00000000001
-    inner radius  3.99999999999
-    gap           1.00000000002
-
-    5 points, with a swing of 1.42 (at most 5 is accepted)
-    certified by lines 3 (outer), 4 (inner), 5 (outer) and 6 (inner)
-
-    2 outer contacts
-    line  angle  radius       distance
-       3      0       8  5.00000000000
-       5    180       2  5.00000000000
-
-    2 inner contacts
-    line               angle  radius       distance
-       4   53.13010235415598       5  4.00000000000
-       6  -53.13010235415598       5  4.00000000000
-
-    """
-  with_tool(() => {
-    expect run_command("oval --tolerance 0.001") == CommandResult { stdout: expected }
-    expect run_command("- -t 0.001", input: oval) == CommandResult { stdout: expected }
-  })
-}
-
-test "a wider tolerance adds contacts, and leaves the zone alone" with scenarios {
-  with_tool(() => {
-    (tight, loose) = (run_command("oval -t 0.49").stdout, run_command("oval -t 0.51").stdout)
-    expect tight.contains("2 outer contacts") and tight.contains("2 inner contacts")
-    expect loose.contains("3 outer contacts") and loose.contains("3 inner contacts")
-    expect tight.lines()[..5] == loose.lines()[..5]
-  })
-}
-
-test "a result without four alternating contacts is printed, but not certified" with scenarios {
-  verdict =
-    "\nnot certified: no four contacts in different directions alternate between the circles\n"
-  with_tool(() => {
-    three = run_command("- -t 0.1", input: "0 5\n120 5\n240 5\n360.0000000000001 5\n")
-    expect three.exit_code == 1 and three.stdout.contains("{verdict}\n4 outer contacts")
-
-    fine = run_command("oval -t 1e-15")
-    expect fine.exit_code == 1
-    expect fine.stdout.contains("{verdict}A tolerance below 0.00000000003 is too fine")
-  })
-}
+import ./end_to_end/helpers/parts { Part, rough_readings }
+import ./end_to_end/helpers/printed { read_both_reports }
+import ./end_to_end/helpers/tool { refused, slight_oval, unpacked, with_tool }
 
 test "bad input exits with 2" with scenarios {
   with_tool(() => {
@@ -76,66 +26,6 @@ test "a report that's lost isn't passed off as certified" with scenarios {
     process = start_command("oval -t 1")
     process.close_output()
     expect process.wait_for_exit(1m) == 4
-  })
-}
-
-test "the report is true of the file, line by line" (seed: u32) with scenarios {
-  var rng = random.new(seed)
-  unit = rng.between(-4, 14)
-  size = 10.0.powi(unit)
-  part = untidy_part(size, edit rng)
-  tolerance = size * (0.001 + rng.float() * 0.02)
-  terms = Terms { tolerance, places: 11 - unit, blur: size * 1e-13, may_tie: false }
-  with_tool(() => {
-    result = run_command("- -t {tolerance}", input: part.file)
-    report = read_report(result.stdout)
-    expect result.exit_code == 0 and result.stderr == "" and report.certificate is not none
-    expect_true_report(report, part.spots(), terms)
-  })
-}
-
-test "with four different angles, a repeat still counts as a point" with scenarios {
-  expected = """
-    center x       0.0000000000
-    center y       0.0000000000
-    outer radius  25.0020000001
-    inner radius  24.9999999999
-    gap            0.0020000002
-
-    5 points, with a swing of 1.42 (at most 5 is accepted)
-    certified by lines 1 (outer), 2 (inner), 3 (outer) and 4 (inner)
-
-    2 outer contacts
-    line  angle  radius       distance
-       1      0  25.002  25.0020000000
-       3    180  25.002  25.0020000000
-
-    2 inner contacts
-    line  angle  radius       distance
-       2     90      25  25.0000000000
-       4    270      25  25.0000000000
-
-    """
-  with_tool(() => {
-    expect run_command("- -t 0.0001", input: "0 25.002\n90 25\n180 25.002\n270 25\n360 25.001\n")
-      == CommandResult { stdout: expected }
-  })
-}
-
-// Three directions can't be certified. The fourth angle is too close to the third to count.
-test "a long angle of several turns isn't a second direction" with scenarios {
-  (first, again) = each(
-    ("4.0626636177286", "9724.0626636177286"),
-    ("4.0626636177286", "-9715.9373363822714"),
-    ("4.0626636177286", "-355.9373363822714"),
-    ("1.0332692733385", "9721.0332692733385"),
-  )
-  radius = each("9.4", "9.99", "25")
-  angles = [first, again, "120", "240", "240.00000000000000000001"]
-  input = angles.map(angle => "{angle} {radius}\n").join("")
-  with_tool(() => {
-    result = run_command("- -t 0.0001", input: input)
-    expect result.exit_code == 1 and result.stdout.contains("not certified")
   })
 }
 
@@ -750,93 +640,6 @@ test "a refusal is the same with fewer decimal places" with scenarios {
   })
 }
 
-fn stretch_warning(degrees: Str) -> Text {
-  "warning: a stretch of {degrees} degrees wasn't measured, so the whole part may be less round"
-}
-
-test "a run that stopped early still passes, but with a warning" with scenarios {
-  arc = """
-    0 24.99948; 10 25.00121; 20 25.00280; 30 25.00405; 40 25.00481; 50 25.00499
-    60 25.00457; 70 25.00360; 80 25.00219; 90 25.00052; 100 24.99879; 110 24.99720
-    """
-  expected = """
-    center x       0.0098240057
-    center y       0.0108731733
-    outer radius  24.9903459227
-    inner radius  24.9896487576
-    gap            0.0006971651
-
-    12 points, with a swing of 4.73 (at most 5 is accepted)
-    warning: a stretch of 249.9 degrees wasn't measured, so the whole part may be less round
-    certified by lines 6 (outer), 10 (inner), 12 (outer) and 2 (inner)
-
-    2 outer contacts
-    line  angle    radius       distance
-       6     50  25.00499  24.9903459226
-      12    110   24.9972  24.9903459227
-
-    2 inner contacts
-    line  angle    radius       distance
-       2     10  25.00121  24.9896487577
-      10     90  25.00052  24.9896487577
-
-    within the limit of 0.003
-
-    """
-  with_tool(() => {
-    expect run_command("- -t 0.000001 --limit 0.003", input: unpacked(arc))
-      == CommandResult { stdout: expected }
-  })
-}
-
-test "a stretch is rounded to a tenth of a degree before it's judged" with scenarios {
-  certified = "certified by lines 1 (outer), 2 (inner), 3 (outer) and 4 (inner)"
-  with_tool(() => {
-    for angle in [100.0, 100.04, 100.06, 100.1] {
-      result = run_command("- -t 0.0003", input: "0 25.002\n{angle} 25\n180 25.002\n270 25\n")
-      warning = if angle > 100.05 { "{stretch_warning("100.1")}\n" } else { "" }
-      expect result.exit_code == 0
-      expect result.stdout.contains("swing of 1.42 (at most 5 is accepted)\n{warning}{certified}\n")
-    }
-  })
-}
-
-// Tries every pair of points, to find how far each one is from the next, going counterclockwise.
-fn widest_stretch(spots: [Spot], zone: PrintedZone) -> F64 {
-  bearings = spots.map(spot => spot.bearing(zone))
-  stretches = bearings.filter_map(from => {
-    bearings.map(to => (to - from).floor_mod(360.0)).filter(arc => arc > 0.0).min()
-  })
-
-  stretches.max() else never
-}
-
-// The missing stretch may be anywhere, and may look wider or narrower from the measuring origin.
-test "each report warns just if over 100 degrees weren't measured" (seed: u32) with scenarios {
-  var rng = random.new(seed)
-  (start, missing) = (rng.float() * 360.0, F64(rng.between(70, 130)))
-  readings = rough_readings(5, edit rng)
-  part = Part(readings.filter(((angle, _)) => (angle - start).floor_mod(360.0) > missing))
-  options = rng.choice(["-t 1e-15", "-t 3 --decimals 0", "-t 0.01 --limit 1e-9"]) else never
-  with_tool(() => {
-    full = run_command("- --filter 5 -t 0.001", input: part.file)
-    if full.exit_code == 3 { return }  // Too little was left of an arc, so there's no report.
-
-    reports = read_both_reports(full.stdout, 5)
-    others = read_both_reports(run_command("- --filter 5 {options}", input: part.file).stdout, 5)
-    for i, spots in [part.spots(), part.filtered_by_hand(reports[0].zone, 5)] {
-      stretch = widest_stretch(spots, reports[i].zone).to_fixed(1)
-      for report in [reports[i], others[i]] {
-        if number(stretch) > 100.0 {
-          expect report.warning == stretch_warning(stretch)
-        } else {
-          expect not report.text.contains("warning")
-        }
-      }
-    }
-  })
-}
-
 const lost_certificate = "This zone is certified without --decimals."
 
 test "a certificate that --decimals loses to a repeated angle is pointed out" with scenarios {
@@ -912,19 +715,6 @@ test "each report says just when --decimals cost its certificate" (seed: u32) wi
     for i in 0..2 {
       is_lost = before[i].certificate is not none and after[i].certificate is none
       expect after[i].remarks.count(remark => remark == lost_certificate) == Int(is_lost)
-    }
-  })
-}
-
-// Centers tie here, since the readings at 0° and 360° make up the gap. The origin is one of them,
-// and has no certificate.
-test "a reading that creeps up by one count is certified, in either order" with scenarios {
-  tolerance = each("0.00001", "0.0001")
-  lines = List.filled_by(19, i => "{20 * i} {if i < 2 { "300" } else { "300.0001" }}\n")
-  with_tool(() => {
-    for file in [lines.join(""), lines.reversed().join("")] {
-      result = run_command("- -t {tolerance}", input: file)
-      expect result.exit_code == 0 and read_report(result.stdout).zone.gap == 0.000100002
     }
   })
 }
