@@ -11,7 +11,8 @@ pub const slack = 10.0
 const clear_margin = 10.0 * slack
 
 // The center (x / w, y / w), where w >= 0. When w is 0 it's infinitely far away, and its ring is a
-// straight band. A working set's best ring can be such a band even if the part is round.
+// straight band. The best ring for a few of a part's points can be a band even if the part is
+// round.
 pub data Center { x: F64, y: F64, w: F64 }
 
 // Returns the center at t along the pair's bisector, where t may be infinite.
@@ -100,56 +101,86 @@ pub fn round_to_step(ticks: F64) -> Coordinate? {
 }
 
 // Whether the two pairs alternate around this center, clearly enough to be certified.
-pub fn Center.sees_alternating(self, outer: Pair, inner: Pair) -> Bool {
+fn Center.sees_alternating(self, outer: Pair, inner: Pair) -> Bool {
   printed = @nearest_step() else return false
   goes_around(printed, outer.p, inner.p, outer.q, inner.q)
     or goes_around(printed, outer.p, inner.q, outer.q, inner.p)
 }
 
-// The thinnest ring around a center that holds the working set.
-pub data Ring {
-  center: Center,
-  low: F64 = F64.infinity(),    // the nearest point's height
-  high: F64 = -F64.infinity(),  // the farthest point's
-  pairs_gap: F64,               // the gap between the pairs that chose this center
-  alternates: Bool = false,     // whether those pairs could certify it
+// An outer pair and an inner pair, as seen from the center where their bisectors cross.
+data Crossing {
+  gap: F64,          // the gap that those four points need by themselves
+  alternates: Bool,  // whether they could certify a zone
+}
+
+// Two circles around a center, which are given by their heights.
+pub type Ring {
+  pub readonly center: Center,
+  low: F64,
+  high: F64,
+  crossing: Crossing? = none,  // the two pairs that chose the center, if any did
+}
+
+// Returns the ring whose circles pass through these points.
+pub fn Ring.new(center: Center, nearest: Point, farthest: Point) -> Ring {
+  Ring { center, low: center.height(nearest), high: center.height(farthest) }
 }
 
 pub fn Ring.gap(self) -> F64 { @high - @low }
 
-// Widens the ring to hold the points. Returns none once that takes a circle clear of its pair,
-// since the center then can't be the best, whatever other points join.
-pub fn Ring.holding(self, points: [Point]) -> Ring? {
-  var ring = self
-  for point in points {
-    height = @center.height(point)
-    ring.low = min(ring.low, height)
-    ring.high = max(ring.high, height)
-    if ring.gap() > @pairs_gap + clear_margin { return none }
-  }
-
-  ring
+// Returns the same ring, knowing that its center is where these pairs' bisectors cross.
+pub fn Ring.chosen_by(self, outer: Pair, inner: Pair) -> Ring {
+  gap = Ring(@center, inner.p, outer.p).gap()
+  Ring { ..self, crossing: Crossing { gap, alternates: @center.sees_alternating(outer, inner) } }
 }
 
-// Two radii at one angle can make the gap almost level over a whole region, where rounding would
-// pick the winner. So a ring that its pairs pin down, which can be certified, wins any tie.
+// Whether its own four points are on its circles, and alternate. Such a ring can be certified.
+pub fn Ring.is_pinned(self) -> Bool {
+  @crossing is some(crossing) and crossing.alternates and @gap() <= crossing.gap + slack
+}
+
+// The best ring has the lowest score. Two radii at one angle can make the gap almost level over a
+// whole region, where rounding would pick the winner. So a pinned ring wins any tie.
 pub fn Ring.score(self) -> F64 {
   if @is_pinned() { @gap() } else { @gap() + slack }
 }
 
-pub fn Ring.is_pinned(self) -> Bool { @alternates and @gap() <= @pairs_gap + slack }
+fn Ring.widen(edit self, point: Point) {
+  height = @center.height(point)
+  @low = min(@low, height)
+  @high = max(@high, height)
+}
+
+// Whether widening has taken a circle clear of its pair. The center then can't be the best,
+// whatever other points join.
+fn Ring.has_outgrown(self, pairs_gap: F64) -> Bool { @gap() > pairs_gap + clear_margin }
+
+// Returns the ring widened to hold the point, or none if it could then never be the best.
+pub fn Ring.holding(self, point: Point) -> Ring? {
+  var ring = self
+  ring.widen(point)
+  if @crossing is some(crossing) and ring.has_outgrown(crossing.gap) { none } else { ring }
+}
 
 // The best ring has a pair of points on each circle, so its center is where their bisectors cross.
+// Returns the ring around that center that holds the points, or none if it could never be the best.
 pub fn ring_through(outer: Pair, inner: Pair, points: [Point]) -> Ring? {
-  center = try bisector(inner).crossing(bisector(outer))
-  (low, high) = (center.height(inner.p), center.height(outer.p))
-  ring = try Ring { center, low, high, pairs_gap: high - low }.holding(points)
-  Ring { ..ring, alternates: center.sees_alternating(outer, inner) }
+  var ring = Ring(try bisector(inner).crossing(bisector(outer)), inner.p, outer.p)
+  pairs_gap = ring.gap()
+  for point in points {
+    ring.widen(point)
+    if ring.has_outgrown(pairs_gap) { return none }
+  }
+
+  // This comes last, since it's slow and most rings don't get this far.
+  ring.chosen_by(outer, inner)
 }
 
 // The best band has a pair on one edge, so its center is where their bisector meets the horizon.
-// There's just one for each pair, so they're all kept.
+// There's just one for each pair, so none is ever ruled out.
 pub fn band_along(pair: Pair, points: [Point]) -> Ring {
   center = bisector(pair).crossing(horizon) else panic("a bisector isn't the horizon")
-  Ring { center, pairs_gap: F64.infinity() }.holding(points) else panic("a band has no limit")
+  var band = Ring(center, pair.p, pair.p)
+  for point in points { band.widen(point) }
+  band
 }

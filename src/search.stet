@@ -25,6 +25,13 @@ type WorkingSet {
   rings: List<Ring> = [],
 }
 
+fn WorkingSet.new(first: Point, second: Point) -> WorkingSet {
+  var working = WorkingSet {}
+  working.add(first)
+  working.add(second)
+  working
+}
+
 fn WorkingSet.is_full(self) -> Bool { @points.size > max_working_points }
 
 fn WorkingSet.add(edit self, point: Point) {
@@ -32,7 +39,7 @@ fn WorkingSet.add(edit self, point: Point) {
   add_point(edit @outer, :outer, @points, point)
   add_point(edit @inner, :inner, @points, point)
   @points.push(point)
-  @rings = @rings.filter_map(ring => ring.holding([point]))
+  @rings = @rings.filter_map(ring => ring.holding(point))
 
   // Only a pair with the new point in it can make a new ring.
   new_outer = @outer.filter(pair => pair.p == point)
@@ -57,17 +64,29 @@ pub fn best_center(points: [Point]) -> Point? {
 
   claim if result is some(found) { is_in_whole_steps(found) }
 
-  var working = WorkingSet {}
-  var best = Ring { center: Center { x: 0.0, y: 0.0, w: 1.0 }, low: 0.0, high: 0.0, pairs_gap: 0.0 }
+  // The search starts from the two points that stick out most, as seen from the measuring origin.
+  // If none does, the part is perfect and is centered there.
+  origin = Center { x: 0.0, y: 0.0, w: 1.0 }
+  (nearest, farthest) = origin.extremes(points)
+  if Ring(origin, nearest, farthest).gap() <= slack { return origin.nearest_step() }
 
-  while working.add_outliers(best, points) {
-    if working.is_full() { return walk.thinnest_ring(points).center.nearest_step() }
-    best = working.rings.min_by(ring => ring.score()) else panic("any points fit in a band")
-  }
-
+  var working = WorkingSet(nearest, farthest)
+  best = working.thinnest_ring(points) else return walk.thinnest_ring(points).center.nearest_step()
   center = try best.center.nearest_step()
   if best.is_pinned() { return center }
   easiest_to_certify(working.tied_centers(center, best.gap(), points), points)
+}
+
+// Grows the set until its best ring holds all the points. Returns none if it's full before then.
+fn WorkingSet.thinnest_ring(edit self, points: [Point]) -> Ring? {
+  require points.size > 0
+
+  while not @is_full() {
+    best = @rings.min_by(ring => ring.score()) else panic("any points fit in a band")
+    if not @add_outliers(best, points) { return best }
+  }
+
+  none
 }
 
 // If the ring doesn't hold all the points, adds the two that stick out most, and returns true. At
@@ -76,8 +95,7 @@ fn WorkingSet.add_outliers(edit self, ring: Ring, points: [Point]) -> Bool {
   require points.size > 0
 
   (nearest, farthest) = ring.center.extremes(points)
-  gap = ring.center.height(farthest) - ring.center.height(nearest)
-  if gap <= ring.gap() + slack { return false }
+  if Ring(ring.center, nearest, farthest).gap() <= ring.gap() + slack { return false }
 
   @add(nearest)
   @add(farthest)

@@ -43,8 +43,7 @@ fn Walk.between(edit self, outer: Pair, start: Stop, end: Stop) {
     if not (from.t < t < to.t) { continue }
 
     // Between the leg's ends, these two points alone need at least this gap.
-    center = Center.along(outer, t)
-    if not @would_win(center.height(outer.p) - center.height(inner.p)) { continue }
+    if not @would_win(Ring(Center.along(outer, t), inner.p, outer.p).gap()) { continue }
 
     middle = @stop(outer, t, inner.p, inner)
     legs.extend([(from, middle), (middle, to)])
@@ -55,13 +54,8 @@ fn Walk.between(edit self, outer: Pair, start: Stop, end: Stop) {
 fn Walk.stop(edit self, outer: Pair, t: F64, guess: Point, inner: Pair? = none) -> Stop {
   center = Center.along(outer, t)
   nearest = @boxes.nearest(center, guess)
-  high = center.height(outer.p)
-  var ring = Ring { center, low: center.height(nearest), high, pairs_gap: F64.infinity() }
-  if inner is some(pair) {
-    ring.pairs_gap = high - center.height(pair.p)
-    ring.alternates = center.sees_alternating(outer, pair)
-  }
-
+  var ring = Ring(center, nearest, outer.p)
+  if inner is some(pair) { ring = ring.chosen_by(outer, pair) }
   if @would_win(ring.score()) { @best = ring }
   Stop { t, nearest }
 }
