@@ -22,6 +22,10 @@ pub type Coordinate = Int where -max_coordinate <= it <= max_coordinate
 pub type Length = Int where 0 <= it <= 4 * max_coordinate
 pub data Point { x: Coordinate, y: Coordinate }
 
+pub spec fn is_in_whole_steps(center: Point) -> Bool {
+  center.x % ticks_per_step == 0 and center.y % ticks_per_step == 0
+}
+
 // The square of the true distance, for claims.
 pub spec fn exact_square(a: Point, b: Point) -> Int {
   (a.x - b.x) * (a.x - b.x) + (a.y - b.y) * (a.y - b.y)

@@ -2,6 +2,7 @@ import big { Integer }
 import random
 import ./certificate { certify }
 import ./grid { Coordinate, max_coordinate }
+import ./pairs { Pair }
 import ./rings { round_to_step }
 import ./zone { Circle, Zone }
 

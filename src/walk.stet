@@ -19,7 +19,7 @@ type Walk { boxes: Boxes, best: Ring? = none }
 pub fn thinnest_ring(points: [Point]) -> Ring {
   require points.size > 0
 
-  // Sorting them keeps the file's order from settling any tie.
+  // Sorting them keeps the file's order from settling any tie. See the top of search.stet.
   var sorted = points.sorted_by(point => (point.x, point.y))
   sorted.dedup()
 
