@@ -79,6 +79,7 @@ pub fn Boxes.nearest(self, center: Center, guess: Point) -> Point {
   nearest
 }
 
+// Replaces `nearest` and its height, `low`, if a point in the box is nearer.
 fn Boxes.improve(self, center: Center, edit nearest: Point, edit low: F64) {
   match @contents {
     :few(points) => for point in points {
@@ -89,10 +90,17 @@ fn Boxes.improve(self, center: Center, edit nearest: Point, edit low: F64) {
       }
     }
     :halves(first, second) => {
+      // A half is skipped if it can't hold a nearer point. The likelier one goes first, since what
+      // it finds often lowers `low` enough to skip the other. Both orders are written out, as
+      // putting the halves in variables makes this much slower.
       (a, b) = (first.least_height(center), second.least_height(center))
-      if a <= b and a < low { first.improve(center, edit nearest, edit low) }
-      if b < low { second.improve(center, edit nearest, edit low) }
-      if a > b and a < low { first.improve(center, edit nearest, edit low) }
+      if a <= b {
+        if a < low { first.improve(center, edit nearest, edit low) }
+        if b < low { second.improve(center, edit nearest, edit low) }
+      } else {
+        if b < low { second.improve(center, edit nearest, edit low) }
+        if a < low { first.improve(center, edit nearest, edit low) }
+      }
     }
   }
 }
