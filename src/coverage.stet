@@ -11,26 +11,26 @@ import ./grid { Point, within_turn }
 pub const max_swing = 5.0
 
 pub data Coverage {
-  width: F64,       // from 0, for two directions or fewer, to 2, for a full circle
-  widest_gap: F64,  // the most degrees between two neighboring directions
+  width: F64,           // from 0, for two directions or fewer, to 2, for a full circle
+  widest_stretch: F64,  // the most degrees between two neighboring directions
 }
 
 // Measures directions that are given in degrees.
 pub fn Coverage.of_angles(degrees: [F64]) -> Coverage {
   angles = degrees.map(within_turn).sorted()
-  var width = if angles.is_empty() { 0.0 } else { 2.0 }, widest_gap = 0.0
+  var width = if angles.is_empty() { 0.0 } else { 2.0 }, widest_stretch = 0.0
 
-  // A polygon is narrowest across one of its sides, and each side here spans a gap.
+  // A polygon is narrowest across one of its sides, and each side here spans one stretch.
   for i, start in angles {
     end = angles.get(i + 1) else (angles[0] + 360.0)
-    gap = end - start
-    opposite = (start + gap / 2.0 + 180.0).floor_mod(360.0)
-    across = (gap / 2.0).to_radians().cos() + nearest_cosine(angles, opposite)
+    stretch = end - start
+    opposite = (start + stretch / 2.0 + 180.0).floor_mod(360.0)
+    across = (stretch / 2.0).to_radians().cos() + nearest_cosine(angles, opposite)
     width = min(width, max(across, 0.0))
-    widest_gap = max(widest_gap, gap)
+    widest_stretch = max(widest_stretch, stretch)
   }
 
-  Coverage { width, widest_gap }
+  Coverage { width, widest_stretch }
 }
 
 // Returns the cosine of the turn from `target` to the nearest of the sorted angles.

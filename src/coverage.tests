@@ -8,7 +8,7 @@ test "the swing grows as an arc shrinks" {
   expect arc(start, start + 180).swing().is_near(2.0, 0.001)
   expect arc(start, start + 120).swing().is_near(4.0, 0.001)
   expect arc(start, start + 90).swing().is_near(6.828, 0.001)
-  expect arc(start, start + 90).widest_gap == 270.0
+  expect arc(start, start + 90).widest_stretch == 270.0
 }
 
 test "one arc has to be longer than 106 degrees" {
@@ -21,9 +21,9 @@ test "a few well spread angles are enough" {
   expect Coverage.of_angles([0.0, 120.0, 240.0]).is_adequate()
 }
 
-test "two opposite clusters aren't enough, though no gap reaches half a turn" {
+test "two opposite clusters aren't enough, though no stretch reaches half a turn" {
   coverage = Coverage.of_angles([-2.0, 0.0, 2.0, 178.0, 180.0, 182.0])
-  expect coverage.widest_gap == 176.0
+  expect coverage.widest_stretch == 176.0
   expect not coverage.is_adequate()
 }
 
@@ -42,7 +42,7 @@ test "coverage depends on where it's seen from" {
   ]
   expect Coverage.around(Point { x: 0, y: 0 }, points).is_adequate()
   expect not Coverage.around(Point { x: 100, y: 0 }, points).is_adequate()
-  expect Coverage.around(points[0], points).widest_gap.is_near(270.0, 1e-9)
+  expect Coverage.around(points[0], points).widest_stretch.is_near(270.0, 1e-9)
 }
 
 // With whole degrees, the narrowest direction is at a whole or a half degree.

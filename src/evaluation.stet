@@ -12,7 +12,8 @@ pub type Tolerance = F64 where it.is_finite() and it > 0.0, "must be a number ab
 // Some circle passes through any three points.
 pub const min_angles = 4
 
-pub type Refusal =
+// Why a set of points can't fix a center.
+pub type PoorSpread =
   | too_few_angles(Int)
   | narrow_angles(Coverage)  // as seen from the measuring origin
   | narrow_arc(Coverage)     // as seen from the best center
@@ -99,10 +100,10 @@ pub fn evaluate(readings: [Reading], tolerance: Tolerance) -> Evaluation {
   }
 
   angles = different_angles(readings).size
-  if angles < min_angles { fail Refusal.too_few_angles(angles) }
+  if angles < min_angles { fail PoorSpread.too_few_angles(angles) }
 
-  measured = Coverage.of_angles(readings.map(reading => reading.placed_angle()))
-  if not measured.is_adequate() { fail Refusal.narrow_angles(measured) }
+  coverage = Coverage.of_angles(readings.map(reading => reading.placed_angle()))
+  if not coverage.is_adequate() { fail PoorSpread.narrow_angles(coverage) }
 
   (scale, points) = place(readings)
 
@@ -133,11 +134,11 @@ pub fn fit(scale: Scale, take points: List<Point>, tolerance: Length) -> Evaluat
       and not (seen.swing() <= 5.0)
   }
 
-  center = search.best_center(points) else fail Refusal.nearly_straight
+  center = search.best_center(points) else fail PoorSpread.nearly_straight
 
   // An origin that's close to the part's wall sees even a short arc under a wide angle.
   coverage = Coverage.around(center, points)
-  if not coverage.is_adequate() { fail Refusal.narrow_arc(coverage) }
+  if not coverage.is_adequate() { fail PoorSpread.narrow_arc(coverage) }
 
   zone = Zone.around(center, points)
   with_contacts(scale, points, tolerance, zone, coverage)

@@ -1,7 +1,7 @@
 // Judges a part against its drawing, which may give a filter and a limit.
 import big
 import ./coverage { Coverage }
-import ./evaluation { Evaluation, Refusal, Tolerance, evaluate, fit, is_true_of_its_points }
+import ./evaluation { Evaluation, PoorSpread, Tolerance, evaluate, fit, is_true_of_its_points }
 import ./filter { filtered_points }
 import ./gaussian { Cutoff }
 import ./grid { ticks_per_step }
@@ -21,19 +21,20 @@ const allowance = 4 * ticks_per_step
 
 pub data Filtered { cutoff: Cutoff, found: Evaluation }
 pub data Verdict { limit: Limit, is_within: Bool }
-pub data Inspection { measured: Evaluation, filtered: Filtered?, verdict: Verdict? }
+pub data Inspection { unfiltered: Evaluation, filtered: Filtered?, verdict: Verdict? }
 
-pub type Refused =
-  | as_measured(Refusal)
+// Why a part gets no report.
+pub type Refusal =
+  | as_measured(PoorSpread)
   | too_sparse(line: Int, Cutoff)
-  | as_filtered(Refusal, Cutoff)
+  | as_filtered(PoorSpread, Cutoff)
 
 // The evaluation that's printed last, by which the part is judged.
 pub fn Inspection.last(self) -> read Evaluation {
-  claim if @filtered is none { identical(result, @measured) }
+  claim if @filtered is none { identical(result, @unfiltered) }
   claim if @filtered is some(second) { identical(result, second.found) }
 
-  if @filtered is some(filtered) { filtered.found } else { @measured }
+  if @filtered is some(filtered) { filtered.found } else { @unfiltered }
 }
 
 pub fn inspect(
@@ -43,7 +44,7 @@ pub fn inspect(
   limit: Limit?,
 ) -> Inspection {
   // The readings are evaluated just as they would be with no options, and that refusal comes first.
-  claim if succeeds { identical(result.measured, evaluate(readings, tolerance)) }
+  claim if succeeds { identical(result.unfiltered, evaluate(readings, tolerance)) }
   claim evaluate never failed or fails :as_measured(_)
   claim if fails :as_measured(reason) {
     any evaluate(_, _) failed given { identical(given, reason) }
@@ -52,7 +53,7 @@ pub fn inspect(
   // There's a second zone just if there's a filter.
   claim if succeeds { result.filtered?.cutoff == cutoff }
   claim if succeeds and result.filtered is some(filtered) {
-    identical(filtered.found, evaluate_filtered(readings, result.measured, filtered.cutoff))
+    identical(filtered.found, evaluate_filtered(readings, result.unfiltered, filtered.cutoff))
   }
 
   // Any other refusal is the filter's.
@@ -66,10 +67,10 @@ pub fn inspect(
       and verdict.is_within == meets(result.last(), given)
   }
 
-  measured = evaluate(readings, tolerance) catch reason { fail Refused.as_measured(reason) }
-  var inspection = Inspection { measured, filtered: none, verdict: none }
+  unfiltered = evaluate(readings, tolerance) catch reason { fail Refusal.as_measured(reason) }
+  var inspection = Inspection { unfiltered, filtered: none, verdict: none }
   if cutoff is some(given) {
-    found = evaluate_filtered(readings, inspection.measured, given)
+    found = evaluate_filtered(readings, inspection.unfiltered, given)
     inspection.filtered = Filtered { cutoff: given, found }
   }
 
@@ -80,16 +81,16 @@ pub fn inspect(
   inspection
 }
 
-fn evaluate_filtered(readings: [Reading], measured: Evaluation, cutoff: Cutoff) -> Evaluation {
+fn evaluate_filtered(readings: [Reading], unfiltered: Evaluation, cutoff: Cutoff) -> Evaluation {
   require readings.size > 0
 
   // The points are the filtered ones, with the same decimal places and tolerance as before. Working
   // them out is only tested.
   claim if succeeds {
-    result.points == filtered_points(readings, measured.scale, measured.zone.center, cutoff)
+    result.points == filtered_points(readings, unfiltered.scale, unfiltered.zone.center, cutoff)
       and result.points.size == readings.size
-      and result.scale == measured.scale
-      and result.tolerance == measured.tolerance
+      and result.scale == unfiltered.scale
+      and result.tolerance == unfiltered.tolerance
   }
 
   claim if succeeds { is_true_of_its_points(result) }
@@ -101,7 +102,7 @@ fn evaluate_filtered(readings: [Reading], measured: Evaluation, cutoff: Cutoff) 
 
   // Each filtered point is in the first zone too. This is checked on every call.
   claim if succeeds {
-    every point in result.points { is_between_circles(measured.zone, point) }
+    every point in result.points { is_between_circles(unfiltered.zone, point) }
   }
 
   // Sparse readings are never smoothed. Finding them is only tested.
@@ -113,20 +114,20 @@ fn evaluate_filtered(readings: [Reading], measured: Evaluation, cutoff: Cutoff) 
   // The only other refusal is the one that the filtered points get.
   claim succeeds or fails :too_sparse(_, _) or fails :as_filtered(_, _)
   claim if fails :as_filtered(reason, given) {
-    given == cutoff and any fit(_, _, _) failed refusal { identical(refusal, reason) }
+    given == cutoff and any fit(_, _, _) failed spread { identical(spread, reason) }
   }
 
   if first_isolated_line(readings, readings_per_wave * cutoff) is some(line) {
-    fail Refused.too_sparse(line, cutoff)
+    fail Refusal.too_sparse(line, cutoff)
   }
 
-  points = filtered_points(readings, measured.scale, measured.zone.center, cutoff)
-  if not points.all(point => measured.zone.contains(point)) {
+  points = filtered_points(readings, unfiltered.scale, unfiltered.zone.center, cutoff)
+  if not points.all(point => unfiltered.zone.contains(point)) {
     panic("a mean of distances is between the least and the greatest")
   }
 
-  fit(measured.scale, points, measured.tolerance) catch reason {
-    fail Refused.as_filtered(reason, cutoff)
+  fit(unfiltered.scale, points, unfiltered.tolerance) catch reason {
+    fail Refusal.as_filtered(reason, cutoff)
   }
 }
 

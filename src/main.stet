@@ -4,7 +4,7 @@ import io
 import ./evaluation { Tolerance }
 import ./gaussian { Cutoff }
 import ./inspection { Inspection, Limit, inspect, meets }
-import ./readings
+import ./readings { parse }
 import ./report
 import ./shortening { Decimals, shorten }
 
@@ -39,12 +39,12 @@ table Exit      | code: u8 {
 
 fn main() -> u8 {
   // All of the input is parsed, and all of its readings are inspected, with the user's options.
-  claim before readings.parse(bytes) {
+  claim before parse(bytes) {
     any io.Reader.read_all(_, _) returned all { bytes == all }
   }
 
   claim before inspect(given, tolerance, cutoff, limit) {
-    any readings.parse(_) returned parsed { identical(given, parsed) }
+    any parse(_) returned parsed { identical(given, parsed) }
       and any cli.read<Options>(_, _, _, _, _) returned asked {
         identical(tolerance, asked.tolerance)
           and cutoff == asked.filter
@@ -96,17 +96,17 @@ fn main() -> u8 {
     return io.report(Exit.bad_input.code, "roundness: {e}")
   }
 
-  measured = readings.parse(input) catch e {
+  readings = parse(input) catch e {
     return io.report(Exit.bad_input.code, "roundness: line {e.line}: {e.problem.message}")
   }
 
-  found = inspect(measured, options.tolerance, options.filter, options.limit) catch refusal {
-    io.print_error("roundness: refused: {report.explain(refusal, measured)}")
+  found = inspect(readings, options.tolerance, options.filter, options.limit) catch refusal {
+    io.print_error("roundness: refused: {report.explain(refusal, readings)}")
     return Exit.refused.code
   }
 
   shown = shorten(found, options.decimals, options.tolerance)
-  io.write_stdout(report.describe(shown, measured)) catch e {
+  io.write_stdout(report.describe(shown, readings)) catch e {
     return io.report(Exit.output_lost.code, "roundness: the report is incomplete: {e}")
   }
 

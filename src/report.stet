@@ -1,9 +1,9 @@
 // Puts a result or a refusal into words.
 import unicode
 import ./coverage { Coverage, max_swing }
-import ./evaluation { Evaluation, Refusal, min_angles }
+import ./evaluation { Evaluation, PoorSpread, min_angles }
 import ./gaussian { Cutoff }
-import ./inspection { Inspection, Refused, readings_per_wave }
+import ./inspection { Inspection, Refusal, readings_per_wave }
 import ./readings { Reading }
 import ./zone { finest_tolerance_steps }
 
@@ -11,7 +11,7 @@ import ./zone { finest_tolerance_steps }
 const max_quiet_stretch = 100.0
 
 pub fn describe(inspection: Inspection, readings: [Reading]) -> Text {
-  var text = describe_zone(inspection.measured, readings)
+  var text = describe_zone(inspection.unfiltered, readings)
   if inspection.filtered is some(filtered) {
     text.add("\n{filter_name(filtered.cutoff)}\n\n")
     text.add(describe_zone(filtered.found, readings))
@@ -47,7 +47,7 @@ fn describe_zone(found: Evaluation, readings: [Reading]) -> Text {
 
 // Returns a whole line, or nothing. The stretch is judged as it would be printed.
 fn stretch_warning(coverage: Coverage) -> Text {
-  degrees = coverage.widest_gap.round_to(1)
+  degrees = coverage.widest_stretch.round_to(1)
   if degrees <= max_quiet_stretch { return "" }
   "warning: a stretch of {degrees.to_fixed(1)} degrees wasn't measured, so the whole part may be less round\n"
 }
@@ -88,12 +88,12 @@ fn contact_table(circle: Str, contacts: [Int], found: Evaluation, readings: [Rea
   heading + unicode.format_table(rows, [:right, :right, :right, :right])
 }
 
-pub fn explain(refused: Refused, readings: [Reading]) -> Text {
-  match refused {
-    :as_measured(refusal) => explain_refusal(refusal, readings)
+pub fn explain(refusal: Refusal, readings: [Reading]) -> Text {
+  match refusal {
+    :as_measured(spread) => explain_spread(spread, readings)
     :too_sparse(line, cutoff) => explain_spacing(line, cutoff)
-    :as_filtered(refusal, cutoff) =>
-      "after the points were {filter_name(cutoff)}:\n{explain_refusal(refusal, readings)}"
+    :as_filtered(spread, cutoff) =>
+      "after the points were {filter_name(cutoff)}:\n{explain_spread(spread, readings)}"
   }
 }
 
@@ -105,9 +105,9 @@ fn explain_spacing(line: Int, cutoff: Cutoff) -> Text {
     + "Measure at more angles, or filter at a lower N."
 }
 
-fn explain_refusal(refusal: Refusal, readings: [Reading]) -> Text {
+fn explain_spread(spread: PoorSpread, readings: [Reading]) -> Text {
   advice = "Measure at more angles, spread around the part."
-  match refusal {
+  match spread {
     :too_few_angles(count) => "it takes at least {min_angles} different angles to show any error of form, and the file has {count}.\n{advice}"
     :narrow_angles(coverage) => "the angles cover too little of the circle.\n{shortfall(coverage)}\n{advice} Angles are read as degrees."
     :narrow_arc(coverage) => "seen from the best center, the points cover too little of the circle.\n{shortfall(coverage)}\n{radius_range(readings)}\n{advice}"
@@ -126,7 +126,7 @@ fn radius_range(readings: [Reading]) -> Text {
 
 fn shortfall(coverage: Coverage) -> Text {
   swing = if coverage.swing() > 1e6 { "over a million" } else { swing_text(coverage) }
-  "The widest unmeasured stretch is {coverage.widest_gap.to_fixed(1)} degrees.\n"
+  "The widest unmeasured stretch is {coverage.widest_stretch.to_fixed(1)} degrees.\n"
     + "A measuring error could swing the center by {swing} times its own size, and at most {max_swing} is accepted."
 }
 

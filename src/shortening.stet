@@ -42,35 +42,36 @@ pub fn shorten(take full: Inspection, decimals: Decimals?, tolerance: Tolerance)
   claim result.filtered?.cutoff == full.filtered?.cutoff
 
   // Nothing changes unless there are places to drop.
-  claim (decimals is some(asked) and asked < full.measured.scale.places) or identical(result, full)
+  claim (decimals is some(asked) and asked < full.unfiltered.scale.places)
+    or identical(result, full)
 
   // Otherwise each zone is redrawn, and the first holds the filtered points too. Working out the
   // step and the tolerance in ticks is only tested.
-  claim if decimals is some(asked) and asked < full.measured.scale.places {
-    result.measured.scale == full.measured.scale.shortened(asked)
-      and result.measured.scale.places == asked
-      and result.measured.tolerance == tolerance_on(result.measured.scale, tolerance)
-      and if full.filtered is none { is_redrawn(result.measured, full.measured, []) }
+  claim if decimals is some(asked) and asked < full.unfiltered.scale.places {
+    result.unfiltered.scale == full.unfiltered.scale.shortened(asked)
+      and result.unfiltered.scale.places == asked
+      and result.unfiltered.tolerance == tolerance_on(result.unfiltered.scale, tolerance)
+      and if full.filtered is none { is_redrawn(result.unfiltered, full.unfiltered, []) }
       and if full.filtered is some(long) {
         result.filtered is some(short)
-          and short.found.scale == result.measured.scale
-          and short.found.tolerance == result.measured.tolerance
-          and is_redrawn(result.measured, full.measured, long.found.points)
+          and short.found.scale == result.unfiltered.scale
+          and short.found.tolerance == result.unfiltered.tolerance
+          and is_redrawn(result.unfiltered, full.unfiltered, long.found.points)
           and is_redrawn(short.found, long.found, [])
       }
   }
 
   places = decimals else return full
-  if full.measured.scale.places <= places { return full }
+  if full.unfiltered.scale.places <= places { return full }
 
-  scale = full.measured.scale.shortened(places)
+  scale = full.unfiltered.scale.shortened(places)
   reach = tolerance_on(scale, tolerance)
   some(second) = full.filtered
-    else return Inspection { ..full, measured: redraw(full.measured, [], scale, reach) }
+    else return Inspection { ..full, unfiltered: redraw(full.unfiltered, [], scale, reach) }
 
   // Once the center has moved, a filtered point can be further out than any measured one.
   Inspection {
-    measured: redraw(full.measured, second.found.points, scale, reach),
+    unfiltered: redraw(full.unfiltered, second.found.points, scale, reach),
     filtered: Filtered { ..second, found: redraw(second.found, [], scale, reach) },
     verdict: full.verdict,
   }

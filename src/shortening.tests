@@ -14,15 +14,15 @@ fn lengths(found: Evaluation) -> Text {
 const offset_oval = "0 25.0148\n90 25.0001\n180 25.005\n270 25.0001\n"
 
 test "the circles are drawn again around the rounded center" {
-  expect lengths(shortened(offset_oval, 0.01, 2).measured) == "0.00 0.00 25.02 25.00"
+  expect lengths(shortened(offset_oval, 0.01, 2).unfiltered) == "0.00 0.00 25.02 25.00"
 }
 
 test "the contacts and the certificate are those of the shortened circles" {
-  tight = shortened(offset_oval, 0.01, 2).measured
+  tight = shortened(offset_oval, 0.01, 2).unfiltered
   expect tight.outer_contacts == [0] and tight.inner_contacts == [1, 2, 3]
   expect tight.certificate is none
 
-  loose = shortened(offset_oval, 0.015, 2).measured
+  loose = shortened(offset_oval, 0.015, 2).unfiltered
   expect loose.outer_contacts == [0, 2] and loose.inner_contacts == [0, 1, 2, 3]
   expect loose.certificate is not none
 }
@@ -40,7 +40,7 @@ test "a part that's far smaller than the last place has the right contacts" {
     (1.0, 4, 4),
     (1e300, 4, 4),
   )
-  found = shortened(file, tolerance, 0).measured
+  found = shortened(file, tolerance, 0).unfiltered
   expect lengths(found) == "0 0 1 0"
   expect (found.outer_contacts.size, found.inner_contacts.size) == (outer, inner)
 }
@@ -52,6 +52,6 @@ test "the first zone is widened if a filtered point would be outside it" {
     -10 25.997\n0 25.995\n10 25.997\n80 25.4\n90 25.315\n100 25.231
     170 25.042\n180 25.035\n190 25.042\n260 25.231\n270 25.315\n280 25.4
     """
-  expect lengths(shortened(file, 3.0, 0).measured) == "0 0 26 25"
-  expect lengths(shortened(file, 3.0, 0, cutoff: 5).measured) == "0 0 27 25"
+  expect lengths(shortened(file, 3.0, 0).unfiltered) == "0 0 26 25"
+  expect lengths(shortened(file, 3.0, 0, cutoff: 5).unfiltered) == "0 0 27 25"
 }
