@@ -1,13 +1,12 @@
 // Takes a part's readings to its minimum zone, or refuses them.
 import ./certificate { Certificate, certifies, certify }
 import ./coverage { Coverage }
-import ./grid { Length, Point, Scale, max_coordinate }
+import ./grid { Length, Point, Scale, max_length }
+import ./lengths { Tolerance, full_tolerance }
 import ./numerals { Direction }
 import ./readings { Reading }
 import ./search
-import ./zone { Circle, Zone, holds, is_near, lists_contacts }
-
-pub type Tolerance = F64 where it.is_finite() and it > 0.0, "must be a number above zero"
+import ./zone { Zone, holds, is_near, lists_contacts }
 
 // Some circle passes through any three points.
 pub const min_angles = 4
@@ -64,7 +63,7 @@ pub fn evaluate(readings: [Reading], tolerance: Tolerance) -> Evaluation {
 
   // The tolerance is the user's, less any fraction of a tick, up to a limit that loses no contact.
   claim if succeeds {
-    result.tolerance == result.scale.ticks(tolerance).to_int_clamped(0, 4 * max_coordinate)
+    result.tolerance == result.scale.ticks(tolerance).to_int_clamped(0, max_length)
   }
 
   claim if succeeds { is_true_of_its_points(result) }
@@ -106,9 +105,7 @@ pub fn evaluate(readings: [Reading], tolerance: Tolerance) -> Evaluation {
   if not coverage.is_adequate() { fail PoorSpread.narrow_angles(coverage) }
 
   (scale, points) = place(readings)
-
-  // No gap is as wide as the upper limit, so any larger tolerance has the same contacts.
-  fit(scale, points, scale.ticks(tolerance).to_int_clamped(0, 4 * max_coordinate))
+  fit(scale, points, full_tolerance(scale, tolerance))
 }
 
 // Finds the points' minimum zone, with its contacts and certificate.
@@ -195,8 +192,4 @@ fn place(readings: [Reading]) -> (Scale, List<Point>) {
 
   scale = Scale.fitting(readings.map(reading => reading.radius).max() else never)
   (scale, readings.map(reading => scale.point(reading.placed_angle(), reading.radius)))
-}
-
-pub proof fn largest_tolerance_loses_no_contact(zone: Zone, circle: Circle, point: Point) {
-  claim is_near(zone, circle, point, 4 * max_coordinate)
 }

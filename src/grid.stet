@@ -10,6 +10,9 @@ pub const max_radius = 1_000_000_000_000_000
 // There's room for a center that's a hundred times as far out as any measured point.
 pub const max_coordinate = 100 * max_radius
 
+// No distance on the grid is longer, and nor is any circle's radius.
+pub const max_length = 4 * max_coordinate
+
 // Putting a reading on the grid moves each of its coordinates by at most this many ticks.
 pub const max_drift = 3
 
@@ -19,7 +22,7 @@ pub const max_step = max_coordinate
 
 pub type Step = Int where ticks_per_step <= it <= max_step
 pub type Coordinate = Int where -max_coordinate <= it <= max_coordinate
-pub type Length = Int where 0 <= it <= 4 * max_coordinate
+pub type Length = Int where 0 <= it <= max_length
 pub data Point { x: Coordinate, y: Coordinate }
 
 pub spec fn is_in_whole_steps(center: Point) -> Bool {

@@ -1,17 +1,15 @@
 // Judges a part against its drawing, which may give a filter and a limit.
-import big
+import big { Integer }
 import ./coverage { Coverage }
-import ./evaluation { Evaluation, PoorSpread, Tolerance, evaluate, fit, is_true_of_its_points }
+import ./evaluation { Evaluation, PoorSpread, evaluate, fit, is_true_of_its_points }
 import ./filter { filtered_points }
 import ./gaussian { Cutoff }
 import ./grid { ticks_per_step }
-import ./numerals { ten_to }
+import ./lengths { Limit, Tolerance, whole_ticks }
 import ./readings { Reading }
 import ./search
 import ./spacing { first_isolated_line }
 import ./zone { is_between_circles }
-
-pub type Limit = F64 where it.is_finite() and it > 0.0, "must be a number above zero"
 
 // To be filtered, each reading needs another angle within a sixth of the cutoff's wave.
 pub const readings_per_wave = 6
@@ -139,12 +137,9 @@ pub spec fn meets(found: Evaluation, limit: F64) -> Bool {
       <= digits * big.power(10, max(exponent - found.scale.exponent, 0))
 }
 
-// This compares decimal digits, since a float could round a part that's just over to the limit.
+// A gap is in whole ticks, so the limit's fraction of a tick makes no difference.
 fn is_within(found: Evaluation, limit: Limit) -> Bool {
   claim result == meets(found, limit)
 
-  (digits, exponent) = limit.decimal_digits() else panic("a limit is finite")
-  shift = exponent - found.scale.exponent
-  gap = ten_to(max(-shift, 0)).mul_int(found.zone.gap() - allowance)
-  gap.compare(ten_to(max(shift, 0)).mul_int(digits)) <= 0
+  Integer.from_int(found.zone.gap() - allowance).compare(whole_ticks(found.scale, limit)) <= 0
 }

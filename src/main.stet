@@ -1,9 +1,9 @@
 // roundness FILE --tolerance T [--filter N] [--limit L] [--decimals D]
 import cli
 import io
-import ./evaluation { Tolerance }
 import ./gaussian { Cutoff }
-import ./inspection { Inspection, Limit, inspect, meets }
+import ./inspection { Inspection, inspect, meets }
+import ./lengths { Limit, Tolerance }
 import ./readings { parse }
 import ./report
 import ./shortening { Decimals, shorten }

@@ -2,12 +2,11 @@
 //
 // Rounding each number by itself would leave points outside the printed zone. So the center is
 // rounded first, and the circles, the contacts and the certificate are found again around it.
-import big { Integer }
 import ./certificate { certifies }
-import ./evaluation { Evaluation, Tolerance, with_contacts }
-import ./grid { Length, Point, Scale, max_step }
+import ./evaluation { Evaluation, with_contacts }
+import ./grid { Length, Point, Scale }
 import ./inspection { Filtered, Inspection }
-import ./numerals { ten_to }
+import ./lengths { Tolerance, shortened_tolerance }
 import ./zone { Zone, holds, is_near, lists_contacts }
 
 pub type Decimals = Int where 0 <= it <= 12
@@ -50,7 +49,7 @@ pub fn shorten(take full: Inspection, decimals: Decimals?, tolerance: Tolerance)
   claim if decimals is some(asked) and asked < full.unfiltered.scale.places {
     result.unfiltered.scale == full.unfiltered.scale.shortened(asked)
       and result.unfiltered.scale.places == asked
-      and result.unfiltered.tolerance == tolerance_on(result.unfiltered.scale, tolerance)
+      and result.unfiltered.tolerance == shortened_tolerance(result.unfiltered.scale, tolerance)
       and if full.filtered is none { is_redrawn(result.unfiltered, full.unfiltered, []) }
       and if full.filtered is some(long) {
         result.filtered is some(short)
@@ -65,7 +64,7 @@ pub fn shorten(take full: Inspection, decimals: Decimals?, tolerance: Tolerance)
   if full.unfiltered.scale.places <= places { return full }
 
   scale = full.unfiltered.scale.shortened(places)
-  reach = tolerance_on(scale, tolerance)
+  reach = shortened_tolerance(scale, tolerance)
   some(second) = full.filtered
     else return Inspection { ..full, unfiltered: redraw(full.unfiltered, [], scale, reach) }
 
@@ -87,20 +86,4 @@ fn redraw(full: Evaluation, also_held: [Point], scale: Scale, tolerance: Length)
   var short = with_contacts(scale, full.points, tolerance, zone, full.coverage)
   short.lost_certificate = full.certificate is not none and short.certificate is none
   short
-}
-
-// Returns the tolerance in whole ticks. If the step was cut down to fit on the grid, that took a
-// stretch out of the empty space between the part and its outer circle. A tolerance that reaches
-// into that stretch loses as much of it, and so has the same contacts.
-fn tolerance_on(scale: Scale, tolerance: Tolerance) -> Length {
-  (digits, exponent) = tolerance.decimal_digits() else panic("a tolerance is finite")
-  shift = exponent - scale.exponent
-  ticks = ten_to(max(shift, 0)).mul_int(digits).div_rounded(ten_to(max(-shift, 0)), :floor)
-    else panic("a power of ten isn't zero")
-  removed = ten_to(-scale.places - scale.exponent).sub_int(scale.step)
-  max(clamped(ticks, max_step / 2), clamped(ticks.sub(removed), 4 * max_step))
-}
-
-fn clamped(ticks: Integer, most: Length) -> Length {
-  if ticks.negative { 0 } else { min(ticks.to_int() else most, most) }
 }
