@@ -1,7 +1,7 @@
 // Takes a part's readings to its minimum zone, or refuses them.
 import ./certificate { Certificate, certifies, certify }
 import ./coverage { Coverage }
-import ./grid { Length, Point, Scale, max_length }
+import ./grid { Length, Point, Scale, max_length, ticks_per_step }
 import ./lengths { Tolerance, full_tolerance }
 import ./numerals { Direction }
 import ./readings { Reading }
@@ -31,20 +31,43 @@ pub data Evaluation {
   lost_certificate: Bool = false,  // whether it has none only because it was shortened
 }
 
-// The zone holds every point, and neither circle is more than 1.1 steps from one. It's in whole
-// steps, so printing it rounds nothing. The contacts and any certificate are the zone's own.
-pub spec fn is_true_of_its_points(found: Evaluation) -> Bool {
-  (zone, points) = (found.zone, found.points)
+// The promise of every zone that's printed, whether or not it's filtered or shortened.
+//
+// It holds its own points and those of `also_held`, and neither circle is more than a step and 100
+// ticks from one of them. It's in whole steps, so printing it rounds nothing. The contacts and any
+// certificate are the zone's own, and are among its own points.
+pub spec fn is_true_of_its_points(found: Evaluation, also_held: [Point]) -> Bool {
+  (zone, points, step) = (found.zone, found.points, found.scale.step)
   every point in points { holds(zone, point) }
-    and any point in points { is_near(zone, :outer, point, 1100) }
-    and any point in points { is_near(zone, :inner, point, 1100) }
-    and zone.center.x % 1000 == 0
-    and zone.center.y % 1000 == 0
-    and zone.inner % 1000 == 0
-    and zone.outer % 1000 == 0
+    and every point in also_held { holds(zone, point) }
+    and any point in points + also_held { is_near(zone, :outer, point, step + 100) }
+    and any point in points + also_held { is_near(zone, :inner, point, step + 100) }
+    and zone.center.x % step == 0
+    and zone.center.y % step == 0
+    and zone.inner % step == 0
+    and zone.outer % step == 0
     and lists_contacts(found.outer_contacts, zone, :outer, points, found.tolerance)
     and lists_contacts(found.inner_contacts, zone, :inner, points, found.tolerance)
     and if found.certificate is some(cited) { certifies(cited, zone, points, found.tolerance) }
+}
+
+// The promise of a zone before any shortening, whether or not it's filtered.
+//
+// Its center is the one that the search found, and the swing from there is at most 5. That the
+// search finds the best center is only tested, and so is working out a swing.
+pub spec fn is_fitted(found: Evaluation) -> Bool {
+  found.scale.step == 1000
+    and is_true_of_its_points(found, [])
+    and search.best_center(found.points) == found.zone.center
+    and identical(found.coverage, Coverage.around(found.zone.center, found.points))
+    and found.coverage.swing() <= 5.0
+}
+
+// Whether `seen` is the points' coverage from their best center, and is too poor.
+spec fn is_narrow_arc(points: [Point], seen: Coverage) -> Bool {
+  search.best_center(points) is some(best)
+    and identical(seen, Coverage.around(best, points))
+    and not (seen.swing() <= 5.0)
 }
 
 pub fn evaluate(readings: [Reading], tolerance: Tolerance) -> Evaluation {
@@ -66,21 +89,15 @@ pub fn evaluate(readings: [Reading], tolerance: Tolerance) -> Evaluation {
     result.tolerance == result.scale.ticks(tolerance).to_int_clamped(0, max_length)
   }
 
-  claim if succeeds { is_true_of_its_points(result) }
-
-  // The center is the one that the search found. That it finds the best one is only tested.
-  claim if succeeds { search.best_center(result.points) == result.zone.center }
+  claim if succeeds { is_fitted(result) }
 
   // There's no result from fewer than 4 different angles. Telling two apart is only tested.
   claim if succeeds { different_angles(readings).size >= 4 }
 
-  // There's no result unless the swing is at most 5, both for the angles in the file and as seen
-  // from the center. Working out a swing is only tested.
+  // Nor is there one unless the swing of the angles in the file is at most 5.
   claim if succeeds {
     readings.size >= 4
       and Coverage.of_angles(readings.map(reading => reading.placed_angle())).swing() <= 5.0
-      and identical(result.coverage, Coverage.around(result.zone.center, result.points))
-      and result.coverage.swing() <= 5.0
   }
 
   // Readings are refused only for a reason that's true of them.
@@ -92,11 +109,7 @@ pub fn evaluate(readings: [Reading], tolerance: Tolerance) -> Evaluation {
   }
 
   claim if fails :nearly_straight { search.best_center(place(readings).1) is none }
-  claim if fails :narrow_arc(seen) {
-    search.best_center(place(readings).1) is some(best)
-      and identical(seen, Coverage.around(best, place(readings).1))
-      and not (seen.swing() <= 5.0)
-  }
+  claim if fails :narrow_arc(seen) { is_narrow_arc(place(readings).1, seen) }
 
   angles = different_angles(readings).size
   if angles < min_angles { fail PoorSpread.too_few_angles(angles) }
@@ -110,26 +123,17 @@ pub fn evaluate(readings: [Reading], tolerance: Tolerance) -> Evaluation {
 
 // Finds the points' minimum zone, with its contacts and certificate.
 pub fn fit(scale: Scale, take points: List<Point>, tolerance: Length) -> Evaluation {
-  require points.size > 0
+  require points.size > 0, scale.step == ticks_per_step
 
   claim if succeeds {
     result.scale == scale and result.points == points and result.tolerance == tolerance
   }
 
-  claim if succeeds { is_true_of_its_points(result) }
-  claim if succeeds {
-    search.best_center(points) == result.zone.center
-      and identical(result.coverage, Coverage.around(result.zone.center, points))
-      and result.coverage.swing() <= 5.0
-  }
+  claim if succeeds { is_fitted(result) }
 
   claim succeeds or fails :nearly_straight or fails :narrow_arc(_)
   claim if fails :nearly_straight { search.best_center(points) is none }
-  claim if fails :narrow_arc(seen) {
-    search.best_center(points) is some(best)
-      and identical(seen, Coverage.around(best, points))
-      and not (seen.swing() <= 5.0)
-  }
+  claim if fails :narrow_arc(seen) { is_narrow_arc(points, seen) }
 
   center = search.best_center(points) else fail PoorSpread.nearly_straight
 

@@ -1,13 +1,11 @@
 // Judges a part against its drawing, which may give a filter and a limit.
 import big { Integer }
-import ./coverage { Coverage }
-import ./evaluation { Evaluation, PoorSpread, evaluate, fit, is_true_of_its_points }
+import ./evaluation { Evaluation, PoorSpread, evaluate, fit, is_fitted }
 import ./filter { filtered_points }
 import ./gaussian { Cutoff }
 import ./grid { ticks_per_step }
 import ./lengths { Limit, Tolerance, whole_ticks }
 import ./readings { Reading }
-import ./search
 import ./spacing { first_isolated_line }
 import ./zone { is_between_circles }
 
@@ -91,12 +89,7 @@ fn evaluate_filtered(readings: [Reading], unfiltered: Evaluation, cutoff: Cutoff
       and result.tolerance == unfiltered.tolerance
   }
 
-  claim if succeeds { is_true_of_its_points(result) }
-  claim if succeeds {
-    search.best_center(result.points) == result.zone.center
-      and identical(result.coverage, Coverage.around(result.zone.center, result.points))
-      and result.coverage.swing() <= 5.0
-  }
+  claim if succeeds { is_fitted(result) }
 
   // Each filtered point is in the first zone too. This is checked on every call.
   claim if succeeds {

@@ -2,38 +2,26 @@
 //
 // Rounding each number by itself would leave points outside the printed zone. So the center is
 // rounded first, and the circles, the contacts and the certificate are found again around it.
-import ./certificate { certifies }
-import ./evaluation { Evaluation, with_contacts }
+import ./evaluation { Evaluation, is_true_of_its_points, with_contacts }
 import ./grid { Length, Point, Scale }
 import ./inspection { Filtered, Inspection }
 import ./lengths { Tolerance, shortened_tolerance }
-import ./zone { Zone, holds, is_near, lists_contacts }
+import ./zone { Zone }
 
 pub type Decimals = Int where 0 <= it <= 12
 
-// Whether `short` has the same points and swing, with a zone that's true of them in its own steps.
-// It's marked as having lost its certificate just if it has.
+// Whether `short` has the same points and swing, with a zone that's true of them in its own steps,
+// around the nearest center. It's marked as having lost its certificate just if it has.
 spec fn is_redrawn(short: Evaluation, full: Evaluation, also_held: [Point]) -> Bool {
-  (zone, points, step) = (short.zone, short.points, short.scale.step)
-  points == full.points
+  is_true_of_its_points(short, also_held)
+    and short.points == full.points
     and identical(short.coverage, full.coverage)
-    and is_rounded(zone.center.x, full.zone.center.x, step)
-    and is_rounded(zone.center.y, full.zone.center.y, step)
-    and zone.inner % step == 0
-    and zone.outer % step == 0
-    and every point in points { holds(zone, point) }
-    and every point in also_held { holds(zone, point) }
-    and any point in points + also_held { is_near(zone, :outer, point, step + 100) }
-    and any point in points + also_held { is_near(zone, :inner, point, step + 100) }
-    and lists_contacts(short.outer_contacts, zone, :outer, points, short.tolerance)
-    and lists_contacts(short.inner_contacts, zone, :inner, points, short.tolerance)
-    and if short.certificate is some(cited) { certifies(cited, zone, points, short.tolerance) }
+    and is_nearest(short.zone.center.x, full.zone.center.x, short.scale.step)
+    and is_nearest(short.zone.center.y, full.zone.center.y, short.scale.step)
     and short.lost_certificate == (full.certificate is not none and short.certificate is none)
 }
 
-spec fn is_rounded(short: Int, full: Int, step: Int) -> Bool {
-  short % step == 0 and 2 * (short - full).abs() <= step
-}
+spec fn is_nearest(short: Int, full: Int, step: Int) -> Bool { 2 * (short - full).abs() <= step }
 
 pub fn shorten(take full: Inspection, decimals: Decimals?, tolerance: Tolerance) -> Inspection {
   // The part is within its limit, or over it, just as it was.
