@@ -1,6 +1,8 @@
 #!/bin/sh
-# Gives the built program, $PROGRAM, half a minute for each large file with one wild reading.
-set -eu
+# Gives the built program half a minute for each large file with one wild reading. Such a reading
+# makes rings all around a part nearly tie, the more so the less noise the part has.
+. "$(dirname "$0")/helpers.sh"
+seconds=30
 
 # Writes $1 readings at even angles, of a part that's $2 off center, with up to $3 counts of noise
 # either way. The one at 120° is multiplied by $4. The gauge reads to $5 places, or else to 4.
@@ -19,14 +21,22 @@ part() {
 # The answer is a certified zone, or a refusal that names the wild line.
 check() {
   part "$@"
-  code=0
-  timeout 30 "$PROGRAM" part --tolerance 0.0003 > report 2> refusal || code=$?
-  case $code in
-    0) grep -q "^$1 points" report ;;
-    3) grep -qF "(line $(($1 / 3 + 1)))" refusal ;;
-    *) echo "exit code $code"; exit 1 ;;
-  esac
+  run part --tolerance 0.0003
+  if [ "$code" = 3 ]; then expect_refusal "(line $(($1 / 3 + 1)))"; else expect_zone part; fi
 }
+
+# Here a wild radius of $3 repeats an angle, after $1 good readings with $2 counts of noise. The
+# answer has to be a zone, whose gap is at most $4.
+check_repeat() {
+  part "$1" 0 "$2" 1
+  echo 33 "$3" >> part
+  run part --tolerance 1e-8
+  expect_zone part
+  expect_gap "gap <= $4"
+}
+
+check_repeat 1440 0 250 50
+check_repeat 36000 10 0.001 25
 
 check 36000 0.01 0 10
 check 360000 0 2 10
