@@ -21,7 +21,7 @@ These are the ones that neither SPEC.md nor README.md gives.
 - Angles may be negative, repeated, unsorted or beyond 360°.
 - One bad line stops the run, and the message gives its number.
 - Lines end with LF or CR LF, and a byte-order mark at the start is skipped. A line with any other break in the middle of its text, even in a comment, is a bad line: a lone carriage return, a form feed, a vertical tab, U+0085, U+2028 or U+2029.
-- A heading is two fields that begin with "angle" and "radius", in that order and in either case, before the first reading. So `(angle),radius` is a bad line. The rest of the radius's field is looked at only for digits. A `°` or `º` must be in UTF-8.
+- A heading is two fields that begin with "angle" and "radius", in that order and in either case, before the first reading. So `(angle),radius` is a bad line. The rest of the radius's field is looked at only for digits.
 - A number of up to 15 significant digits is taken as it was written, even an angle of many turns. An angle, a tolerance or a limit below 1e-307 keeps fewer digits.
 - The limits on an angle and a radius go by every digit that was written, so `10000.00000000000000000001` is a bad angle. A radius of zero or less is told that it must be above zero, and not of the limit of 1e-300.
 
@@ -33,8 +33,12 @@ These are the ones that neither SPEC.md nor README.md gives.
 - Two contacts count as one direction if they're within a few trillionths of a degree, on a round part. So when repeated readings at one angle make up the whole gap, a true minimum zone can be reported as not certified, mostly where the gap is below a millionth of the radius.
 - If several centers tie for the thinnest zone, just one is reported. Of those with two points on each circle, it's by choice the one that can be certified at the finest tolerance, down to 3 in the last digit. Once the search's working set is full, it only prefers one whose own four points alternate.
 - A center between two tied ones isn't used, even if it could be certified, since its zone is wider, if by far less than the last digit. So `0 500.0001`, with 500 at every 45° from 45° to 360°, is certified at `-t 0.00003` and not at `-t 0.00002`.
+- Up to a million readings with one wild one take half a minute at most, with noise or without.
+
+### Refusals
+- Too few angles is reported before any other reason, with their count. The file's own refusals come before the filter's.
 - If a straight band, or a ring with a very distant center, holds the points more tightly than any ring near them, they're refused.
-- A report that has a zone doesn't point out a wild reading. Up to a million readings with one wild one take half a minute at most, with noise or without.
+- That refusal, and one for the swing from the best center, give the smallest and the largest radius, each with the first line that has it. A report that has a zone doesn't point out a wild reading.
 
 ### The options
 - For `--filter N`, a different angle that's exactly 60/N degrees away is near enough. A refusal names the first line that has none. It rounds the spacing down to 6 decimal places, so that the spacing it asks for is always enough.
